@@ -1,0 +1,2 @@
+# retrace
+A fixed-memory recorder that keeps a puzzle game's recent play reproducible.
