@@ -1,0 +1,60 @@
+import ./reports { Report }
+
+// This takes 16 bytes, so four of them fill a chunk.
+fn History.play(edit self, count: Size) {
+  for _ in 0..count {
+    @add_move(NewMove { input: "move {(@last_move + 1).zero_pad(5)}", draws: [], fingerprint: 0 })
+  }
+}
+
+// Each stretch has a chunk of moves, and then a checkpoint that takes one chunk.
+fn History.play_stretches(edit self, count: Size) {
+  for _ in 0..count {
+    @play(4)
+    @add_checkpoint("state {@last_move}")
+  }
+}
+
+fn History.checkpoint_moves(self, since: Int = 0) -> List<Int> {
+  bytes = @report(since)
+  Report.read(bytes).checkpoints.map(checkpoint => Int(checkpoint.move))
+}
+
+test "nothing is dropped while there's room" {
+  var history = History.new(8, "state 0")
+  history.play_stretches(3)
+  expect history.pool.free == 0
+  expect history.checkpoint_moves() == [0, 4, 8, 12]
+}
+
+test "the oldest stretch goes whole, and leaves a checkpoint and every later move" {
+  var history = History.new(6, "state 0")
+  history.play_stretches(5)
+  history.play(2)
+
+  bytes = history.report(0)
+  report = Report.read(bytes)
+  expect report.first_move() == 12 and report.last_move() == 22
+  expect report.checkpoints.all(checkpoint => checkpoint.state == "state {checkpoint.move}")
+  for number in 13..=22 {
+    expect (try report.move(number)).input == "move {number.zero_pad(5)}"
+  }
+}
+
+test "a report can leave out what comes before a move" {
+  var history = History.new(8, "state 0")
+  history.play_stretches(3)
+  expect history.checkpoint_moves(-1) == [0, 4, 8, 12]
+  expect history.checkpoint_moves(7) == [4, 8, 12]
+  expect history.checkpoint_moves(8) == [8, 12]
+  expect history.checkpoint_moves(99) == [12]
+}
+
+test "a restart gives back every chunk" {
+  var history = History.new(20, "state 0")
+  history.play_stretches(each(0, 1, 50))
+  history.play(each(0, 3, 9))
+  history.restart(500, "state 500")
+  expect history.pool.free == 18
+  expect history.checkpoint_moves() == [500]
+}
