@@ -12,6 +12,7 @@ import leb128
 import ./chunks { Chunk, Place, Pool }
 import ./moves { NewMove }
 import ./reports
+import ./thinning { ReplayPercent }
 
 // A checkpoint's header. `log` is where the move after it starts.
 data Checkpoint { move: Size, state_size: Size, log: Place, first: Chunk, last: Chunk }
@@ -20,6 +21,7 @@ const header_size = 36
 
 pub type History {
   pool: Pool,
+  replay_percent: ReplayPercent,
   oldest: Checkpoint,
   newest: Checkpoint,
   log_end: Place,
@@ -32,13 +34,13 @@ pub fn checkpoint_chunks(state_size: Size) -> Size { chunks.needed_for(header_si
 // The fewest chunks that hold a history: one checkpoint, and an empty log.
 pub fn chunks_to_start(state_size: Size) -> Size { checkpoint_chunks(state_size) + 1 }
 
-pub fn History.new(capacity: u32, state: [u8]) -> History {
+pub fn History.new(capacity: u32, replay_percent: ReplayPercent, state: [u8]) -> History {
   require chunks_to_start(state.size) <= capacity
 
   var pool = Pool.new(capacity)
   log_end = pool.start_chain()
   only = write_checkpoint(edit pool, 0, log_end, state)
-  History { pool, oldest: only, newest: only, log_end, last_move: 0 }
+  History { pool, replay_percent, oldest: only, newest: only, log_end, last_move: 0 }
 }
 
 // Forgets everything, and begins again with the state after this move.
@@ -106,8 +108,32 @@ fn History.put_stretch(self, start: Checkpoint, edit out: List<u8>) {
   @pool.copy_to(start.log.chunk, start.log.offset, moves_size, edit out)
 }
 
+// Thinning comes first, since it loses no play.
 fn History.make_room(edit self, needed: Size) {
-  while @pool.free < needed { @drop_oldest_stretch() }
+  while @pool.free < needed {
+    if not @thin_one() { @drop_oldest_stretch() }
+  }
+}
+
+// Removes the oldest checkpoint that may be thinned, and returns whether there was one. It has to
+// have a neighbor on each side, so it's never the oldest or the newest.
+//
+// The search is short however many checkpoints there are. It only passes those whose gaps are wide
+// for their age, so their number grows with the logarithm of the history's length.
+fn History.thin_one(edit self) -> Bool {
+  var before = @oldest
+  var middle = @after(before) else return false
+  while @after(middle) is some(next) {
+    if thinning.may_thin(before.move, next.move, @last_move, @replay_percent) {
+      @pool.link(before.last, next.first)
+      middle.release(edit @pool)
+      return true
+    }
+
+    (before, middle) = (middle, next)
+  }
+
+  false
 }
 
 // Drops the oldest checkpoint together with the moves that only it could replay.

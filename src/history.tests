@@ -21,14 +21,14 @@ fn History.checkpoint_moves(self, since: Int = 0) -> List<Int> {
 }
 
 test "nothing is dropped while there's room" {
-  var history = History.new(8, "state 0")
+  var history = History.new(8, 50, "state 0")
   history.play_stretches(3)
   expect history.pool.free == 0
   expect history.checkpoint_moves() == [0, 4, 8, 12]
 }
 
 test "the oldest stretch goes whole, and leaves a checkpoint and every later move" {
-  var history = History.new(6, "state 0")
+  var history = History.new(6, 50, "state 0")
   history.play_stretches(5)
   history.play(2)
 
@@ -41,8 +41,24 @@ test "the oldest stretch goes whole, and leaves a checkpoint and every later mov
   }
 }
 
+test "an old checkpoint is thinned if the rule allows, and otherwise the oldest stretch goes" {
+  // Four stretches fill ten chunks. The stretch from 0 to 8 is then 11 moves old when room is
+  // needed.
+  (percent, expected) = each((73, [0, 8, 12, 16]), (72, [4, 8, 12, 16]))
+  var history = History.new(10, percent, "state 0")
+  history.play_stretches(4)
+  history.play(4)
+  expect history.checkpoint_moves() == expected
+}
+
+test "after long play, the checkpoints are closest together at the end" {
+  var history = History.new(40, 100, "state 0")
+  history.play_stretches(28)
+  expect history.checkpoint_moves() == [0, 48, 80, 84, 88, 92, 96, 100, 104, 108, 112]
+}
+
 test "a report can leave out what comes before a move" {
-  var history = History.new(8, "state 0")
+  var history = History.new(8, 50, "state 0")
   history.play_stretches(3)
   expect history.checkpoint_moves(-1) == [0, 4, 8, 12]
   expect history.checkpoint_moves(7) == [4, 8, 12]
@@ -51,7 +67,7 @@ test "a report can leave out what comes before a move" {
 }
 
 test "a restart gives back every chunk" {
-  var history = History.new(20, "state 0")
+  var history = History.new(20, 50, "state 0")
   history.play_stretches(each(0, 1, 50))
   history.play(each(0, 3, 9))
   history.restart(500, "state 500")
