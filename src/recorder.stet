@@ -1,0 +1,91 @@
+// What the game calls as it's played. It decides when to take a checkpoint, and what to refuse.
+
+import ./chunks
+import ./history { History }
+import ./moves { NewMove }
+import ./thinning { ReplayPercent }
+
+// A number of bytes. The upper limit lets chunks be numbered in 32 bits.
+pub type Budget = Int where 0 <= it <= 1 << 38
+
+pub type Interval = Int where it >= 1
+
+pub data Options { checkpoint_every: Interval = 32, replay_percent: ReplayPercent = 50 }
+
+// `needed` is the smallest budget that holds what was refused, beside what can't be given up.
+pub data NoRoom { needed: Int }
+
+NoRoom is Shown {
+  fn text(self) -> Text { "the recorder needs a budget of at least {@needed} bytes" }
+}
+
+pub type Recorder { history: History, checkpoint_every: Interval, pub readonly moves_played: Size }
+  claim @history.last_move <= @moves_played
+
+// Allocates the whole budget, and takes `state` as the checkpoint of move 0.
+pub fn Recorder.new(budget: Budget, state: [u8], options: Options = Options {}) -> Recorder
+    fails NoRoom {
+  claim if succeeds { result.moves_played == 0 and result.last_move() == 0 }
+
+  capacity = budget / chunks.chunk_cost
+  check_room(history.chunks_to_start(state.size), capacity)
+  Recorder {
+    history: History.new(u32(capacity), options.replay_percent, state),
+    checkpoint_every: options.checkpoint_every,
+    moves_played: 0,
+  }
+}
+
+// Records a move: the player's input, the random numbers that it drew, and the state after it.
+//
+// It fails if the move doesn't fit beside the newest checkpoint and the moves since. The history is
+// then as it was, and can still be exported. It can't be continued without a hole, so the next move
+// starts a new one.
+pub fn Recorder.record(edit self, input: [u8], draws: [u64], state: [u8]) fails NoRoom {
+  claim never allocates
+  claim never frees
+  claim @moves_played == old @moves_played + 1
+  claim if succeeds { @last_move() == @moves_played } else { identical(@history, old @history) }
+
+  // No history reaches back over a move that was refused.
+  claim if succeeds and (old self).last_move() < old @moves_played {
+    @first_move() == @moves_played
+  }
+
+  has_missed_a_move = @last_move() < @moves_played
+  @moves_played += 1
+  if has_missed_a_move {
+    check_room(history.chunks_to_start(state.size), @history.capacity())
+    @history.restart(@moves_played, state)
+    return
+  }
+
+  move = NewMove { input, draws, fingerprint: moves.fingerprint_of(state) }
+  pinned = @history.pinned_with(move.encoded_size())
+  check_room(pinned, @history.capacity())
+  @history.add_move(move)
+
+  // A checkpoint that doesn't fit stays due, in case a later state is smaller.
+  fits = pinned + history.checkpoint_chunks(state.size) <= @history.capacity()
+  if fits and @is_checkpoint_due(pinned) { @history.add_checkpoint(state) }
+}
+
+// The earliest move whose state can still be reached.
+pub fn Recorder.first_move(self) -> Size { @history.first_move() }
+
+// The latest one, which is `moves_played` unless that move was refused.
+pub fn Recorder.last_move(self) -> Size { @history.last_move }
+
+// Returns the history as bytes for `Report.read`, which are always fewer than the budget. For a
+// smaller report, `since` leaves out whatever isn't needed to reach that move and the later ones.
+pub fn Recorder.report(self, since: Int = 0) -> List<u8> { @history.report(since) }
+
+// Large moves bring a checkpoint forward, to be taken while there's still room for it.
+fn Recorder.is_checkpoint_due(self, pinned: Size) -> Bool {
+  @last_move() - @history.newest_checkpoint() >= @checkpoint_every
+    or 2 * pinned > @history.capacity()
+}
+
+fn check_room(needed_chunks: Size, capacity: Size) fails NoRoom {
+  if needed_chunks > capacity { fail NoRoom { needed: needed_chunks * chunks.chunk_cost } }
+}

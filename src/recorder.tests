@@ -1,0 +1,71 @@
+import ./reports { Report }
+
+fn zeros(size: Size) -> List<u8> { List.filled(size, u8(0)) }
+
+fn Recorder.checkpoint_moves(self) -> List<Int> {
+  bytes = @report()
+  Report.read(bytes).checkpoints.map(checkpoint => Int(checkpoint.move))
+}
+
+test "a budget that's too small says what would do" {
+  expect Recorder.new(each(0, 271), zeros(100)) fails NoRoom { needed: 272 }
+  expect Recorder.new(272, zeros(100)).checkpoint_moves() == [0]
+}
+
+test "checkpoints are taken at the interval" {
+  var recorder = Recorder.new(4096, "start", Options { checkpoint_every: 3 })
+  for _ in 0..10 { recorder.record("tap", [1, 2], "state") }
+  expect recorder.checkpoint_moves() == [0, 3, 6, 9]
+  expect recorder.first_move() == 0 and recorder.last_move() == 10
+}
+
+test "large moves bring a checkpoint forward" {
+  var recorder = Recorder.new(4096, "start", Options { checkpoint_every: Int.max_value() })
+  for _ in 0..5 { recorder.record(zeros(500), [], "state") }
+  expect recorder.checkpoint_moves() == [0, 4]
+}
+
+test "a checkpoint that doesn't fit waits for a smaller state" {
+  var recorder = Recorder.new(1024, "start", Options { checkpoint_every: 2 })
+  for _ in 0..4 { recorder.record("grow", [], zeros(5000)) }
+  recorder.record("shrink", [], "small")
+  expect recorder.checkpoint_moves() == [0, 5]
+}
+
+test "a refused move leaves the report as it was, and the next move starts a new history" {
+  var recorder = Recorder.new(1024, "start")
+  recorder.record("one", [], "after one")
+  before = recorder.report()
+  expect recorder.record(zeros(2000), [], "after two") fails NoRoom { needed: 2244 }
+  expect recorder.record("three", [], zeros(2000)) fails NoRoom { .. }
+  expect recorder.report() == before and recorder.last_move() == 1
+
+  recorder.record("four", [], "after four")
+  recorder.record("five", [], "after five")
+  bytes = recorder.report()
+  report = Report.read(bytes)
+  expect report.checkpoints == [reports.Checkpoint { move: 4, state: "after four" }]
+  expect report.last_move() == 5 and (try report.move(5)).input == "five"
+}
+
+test "a state that takes most of the budget keeps its checkpoint until a move is refused" {
+  var recorder = Recorder.new(680, zeros(500))
+  for _ in 0..10 { recorder.record([], [], zeros(500)) }
+  expect recorder.record([], [], zeros(500)) fails NoRoom { needed: 748 }
+  expect recorder.checkpoint_moves() == [0] and recorder.last_move() == 10
+}
+
+type SmallBudget = Int where 2048 <= it <= 8192
+type Share = nothing | half | whole
+
+test "moves and states of up to a fifth of the budget are never refused" (
+  budget: SmallBudget,
+  options: Options,
+  shares: List<(Share, Share)>,
+) {
+  var recorder = Recorder.new(budget, zeros(budget / 5), options)
+  for (input, state) in shares {
+    recorder.record(zeros(budget * Int(input) / 10), [], zeros(budget * Int(state) / 10))
+    expect recorder.first_move() < recorder.last_move()
+  }
+}
