@@ -4,6 +4,7 @@ pub module
 
 import ./src/moves
 import ./src/recorder
+import ./src/replay
 import ./src/reports
 import ./src/thinning
 
@@ -20,3 +21,9 @@ pub type Report = reports.Report
 pub type BadReport = reports.BadReport
 pub type Checkpoint = reports.Checkpoint
 pub type Move = moves.Move
+pub trait Game = replay.Game
+pub type Replayer<G: Game> = replay.Replayer<G>
+pub type Draws = replay.Draws
+pub type Difference = replay.Difference
+pub type Divergence = replay.Divergence
+pub type NotRetained = replay.NotRetained

@@ -17,7 +17,11 @@ const fingerprint_size = 4
 pub data NewMove { input: [u8], draws: [u64], fingerprint: u32 }
 
 // A move as a report holds it.
-pub type Move { pub readonly input: [u8], encoded_draws: [u8], pub readonly fingerprint: u32 }
+pub type Move {
+  pub readonly input: [u8],
+  internal readonly encoded_draws: [u8],
+  pub readonly fingerprint: u32,
+}
 
 // Two different states share a fingerprint about once in four billion times.
 pub fn fingerprint_of(state: [u8]) -> u32 { u32.wrap(xxh.xxh64(state)) }
