@@ -1,0 +1,135 @@
+// Plays long random sessions through the package as a user sees it, and checks the rules in
+// NOTES.md against a full transcript.
+
+import random
+import retrace { Draws, Game, NoRoom, Options, Recorder, Replayer, ReplayPercent, Report }
+import xxh
+import ./plain
+
+// A game whose state changes size, and depends on every input and draw so far.
+data Scrambler { state: List<u8> = [], largest_state: Int }
+
+fn Scrambler.play(edit self, input: [u8], draws: [u64]) {
+  var seed = xxh.xxh64(input, xxh.xxh64(@state))
+  for draw in draws { seed = xxh.xxh64(draw.le_bytes(), seed) }
+  var rng = random.new(seed)
+  @state = rng.bytes(8 + rng.below(@largest_state - 7))
+}
+
+fn draws_for(input: [u8]) -> Size { input.size % 4 }
+
+Scrambler is Game {
+  fn save(self, edit out: List<u8>) { out.extend(@state) }
+
+  fn load(edit self, state: [u8]) -> Bool {
+    @state = state
+    true
+  }
+
+  fn replay(edit self, input: [u8], edit draws: Draws) {
+    @play(input, List.filled_by(draws_for(input), _ => draws.next()))
+  }
+}
+
+// From a budget that holds a hundred checkpoints, to one that often refuses a move.
+table Shape    | budget: Size | largest_state: Int | largest_input: Int {
+  roomy        | 7000         | 16                 | 3
+  typical      | 3000         | 100                | 8
+  large_states | 1500         | 500                | 8
+  large_moves  | 1500         | 30                 | 400
+  cramped      | 700          | 700                | 200
+}
+
+type ShortInterval = Int where 1 <= it <= 12
+
+data Played { input: List<u8>, draws: List<u64>, state: List<u8> }
+
+// Returns every move of a session, starting with move 0.
+fn transcript(shape: Shape, seed: u64) -> List<Played> {
+  var rng = random.new(seed), game = Scrambler { largest_state: shape.largest_state }
+  var played: List<Played> = [Played { input: [], draws: [], state: [] }]
+  for _ in 0..400 {
+    input = rng.bytes(rng.between(0, shape.largest_input))
+    draws = List.filled_by(draws_for(input), _ => rng.next() >> rng.below(64))
+    game.play(input, draws)
+    played.push(Played { input, draws, state: game.state })
+  }
+
+  played
+}
+
+fn is_accepted(edit recorder: Recorder, move: Played) -> Bool {
+  recorder.record(move.input, move.draws, move.state) catch NoRoom(_) { return false }
+  true
+}
+
+fn checkpoint_moves(report: Report) -> List<Int> { report.checkpoints.map(kept => Int(kept.move)) }
+
+test "it keeps what a plain version keeps, after every move" (
+  shape: Shape,
+  checkpoint_every: ShortInterval,
+  replay_percent: ReplayPercent,
+  seed: u64,
+) {
+  var recorder = Recorder.new(shape.budget, [], Options { checkpoint_every, replay_percent })
+  var model = plain.Recorder.new(shape.budget, checkpoint_every, replay_percent, 0)
+  for move in transcript(shape, seed)[1..] {
+    expect is_accepted(edit recorder, move) == model.record(move.input, move.draws, move.state.size)
+
+    bytes = recorder.report()
+    report = Report.read(bytes)
+    expect checkpoint_moves(report) == model.checkpoints and report.last_move() == model.last_move
+    expect bytes.size < shape.budget
+  }
+}
+
+test "every retained move has its input and draws, and a seek gives its exact state" (
+  shape: Shape,
+  checkpoint_every: ShortInterval,
+  replay_percent: ReplayPercent,
+  seed: u64,
+) {
+  played = transcript(shape, seed)
+  var recorder = Recorder.new(shape.budget, [], Options { checkpoint_every, replay_percent })
+  for now in 1..played.size {
+    _ = is_accepted(edit recorder, played[now])
+    if now % 80 != 0 { continue }
+
+    bytes = recorder.report()
+    var replayer =
+      Replayer.new(Report.read(bytes), Scrambler { largest_state: shape.largest_state })
+    expect replayer.first_divergence() is none
+    for number in recorder.first_move()..=recorder.last_move() {
+      replayer.seek(number)
+      expect replayer.game.state == played[number].state
+      if number == recorder.first_move() { continue }
+
+      move = try replayer.report.move(number)
+      expect move.input == played[number].input and move.draws() == played[number].draws
+    }
+  }
+}
+
+test "the newest checkpoint stays, and thinning only leaves gaps that are short for their age" (
+  shape: Shape,
+  checkpoint_every: ShortInterval,
+  replay_percent: ReplayPercent,
+  seed: u64,
+) {
+  var recorder = Recorder.new(shape.budget, [], Options { checkpoint_every, replay_percent })
+  var ever_taken: List<Int> = [0]
+  for move in transcript(shape, seed)[1..] {
+    was_refused = recorder.last_move() < recorder.moves_played
+    _ = is_accepted(edit recorder, move)
+    bytes = recorder.report()
+    kept = checkpoint_moves(Report.read(bytes))
+    expect was_refused or kept.has(try ever_taken.last())
+    ever_taken.push_unique(try kept.last())
+
+    for i in 1..kept.size {
+      was_thinned = ever_taken[ever_taken.partition_point(taken => taken <= kept[i - 1])] != kept[i]
+      age = recorder.last_move() - kept[i]
+      expect not was_thinned or (kept[i] - kept[i - 1]) * 100 <= age * replay_percent
+    }
+  }
+}
