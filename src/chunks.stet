@@ -47,11 +47,15 @@ pub fn Pool.start_chain(edit self) -> Place {
 }
 
 pub fn Pool.push(edit self, edit end: Place, byte: u8) {
+  require end.growth(1) <= @free
+
   @bytes[address(end)] = byte
   @advance(edit end, 1)
 }
 
 pub fn Pool.extend(edit self, edit end: Place, bytes: [u8]) {
+  require end.growth(bytes.size) <= @free
+
   var rest = bytes
   while not rest.is_empty() {
     size = min(rest.size, chunk_size - end.offset % chunk_size)

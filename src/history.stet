@@ -68,14 +68,20 @@ pub fn History.pinned_with(self, move_size: Size) -> Size {
 }
 
 pub fn History.add_move(edit self, move: NewMove) {
+  require @pinned_with(move.encoded_size()) <= @capacity()
+
   @make_room(@log_end.growth(move.encoded_size()))
   move.write(edit @pool, edit @log_end)
   @last_move += 1
 }
 
+pub fn History.can_add_checkpoint(self, state_size: Size) -> Bool {
+  @pinned_with(0) + checkpoint_chunks(state_size) <= @capacity()
+}
+
 // Adds the state after the last move. The checkpoint before it stays pinned until it's complete.
 pub fn History.add_checkpoint(edit self, state: [u8]) {
-  require @newest_checkpoint() < @last_move
+  require @newest_checkpoint() < @last_move, @can_add_checkpoint(state.size)
 
   @make_room(checkpoint_chunks(state.size))
   added = write_checkpoint(edit @pool, @last_move, @log_end, state)

@@ -66,8 +66,9 @@ pub fn Recorder.record(edit self, input: [u8], draws: [u64], state: [u8]) fails 
   @history.add_move(move)
 
   // A checkpoint that doesn't fit stays due, in case a later state is smaller.
-  fits = pinned + history.checkpoint_chunks(state.size) <= @history.capacity()
-  if fits and @is_checkpoint_due(pinned) { @history.add_checkpoint(state) }
+  if @is_checkpoint_due(pinned) and @history.can_add_checkpoint(state.size) {
+    @history.add_checkpoint(state)
+  }
 }
 
 // The earliest move whose state can still be reached.
