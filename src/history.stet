@@ -116,6 +116,9 @@ fn History.put_stretch(self, start: Checkpoint, edit out: List<u8>) {
 
 // Thinning comes first, since it loses no play.
 fn History.make_room(edit self, needed: Size) {
+  claim before Checkpoint.release(released, _) { released.first != old @newest.first }
+  claim @newest == old @newest
+
   while @pool.free < needed {
     if not @thin_one() { @drop_oldest_stretch() }
   }

@@ -75,6 +75,10 @@ pub fn Replayer.new(take report: Report, take game: G) -> Replayer<G> {
 // Puts the game in its state after this move. It starts from the nearest checkpoint, or from where
 // it is if that's nearer. After a Divergence, the game is as the differing move left it.
 pub fn Replayer.seek(edit self, move: Int) fails NotRetained | Divergence {
+  claim (fails NotRetained) == (not @report.first_move() <= move <= @report.last_move())
+  claim if succeeds { @position == move }
+  claim if fails Divergence { @position is none }
+
   checkpoint = @report.checkpoint_for(move) else fail NotRetained { move }
   if @position is some(here) and checkpoint.move <= here <= move {
     @run(here, move)
