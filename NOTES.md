@@ -15,3 +15,14 @@
 5. Recent moments stay quick to reach: thinning only slows a seek in proportion to its age.
 6. If a rerun differs, I'm told the first move at which it does.
 7. A damaged report is refused, and never crashes the program that reads it.
+
+## Other rules
+- A checkpoint is taken early once the newest one and the moves since fill over half of the budget.
+- A checkpoint that doesn't fit beside those waits for a smaller state. The move is still recorded.
+- After a refused move, each move is refused until one has a state that fits the budget. Only that
+  move's state is kept, as the new first checkpoint. Refused moves still count in the numbering.
+- A move is recorded once it's finished, so a report doesn't have one during which the game crashed.
+- A seek only checks the checkpoint that it loads and the moves that it replays, so it can reach
+  moves beyond a divergence.
+- A report whose `since` is before the history has all of it, and one whose `since` is after it
+  starts at the newest checkpoint.
