@@ -101,8 +101,9 @@ fn read_body(body: [u8]) -> Report {
   first_move = reader.varint_size()
   var move = first_move
   loop {
-    invariant move == first_move + played.size
+    // Each stretch so far had a move, so the next checkpoint comes after all of theirs.
     invariant are_in_order(checkpoints) and checkpoints.all(earlier => earlier.move < move)
+    invariant move == first_move + played.size
     invariant if checkpoints.is_empty() {
       move == first_move
     } else {
