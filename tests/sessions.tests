@@ -2,7 +2,9 @@
 // NOTES.md against a full transcript.
 
 import random
-import retrace { Draws, Game, NoRoom, Options, Recorder, Replayer, ReplayPercent, Report }
+import retrace {
+  Draws, Game, NoRoom, NotRetained, Options, Recorder, Replayer, ReplayPercent, Report,
+}
 import xxh
 import ./plain
 
@@ -130,6 +132,72 @@ test "the newest checkpoint stays, and thinning only leaves gaps that are short 
       was_thinned = ever_taken[ever_taken.partition_point(taken => taken <= kept[i - 1])] != kept[i]
       age = recorder.last_move() - kept[i]
       expect not was_thinned or (kept[i] - kept[i - 1]) * 100 <= age * replay_percent
+    }
+  }
+}
+
+// Returns the recorder as the session leaves it.
+fn recorded(played: [Played], shape: Shape, options: Options) -> Recorder {
+  var recorder = Recorder.new(shape.budget, played[0].state, options)
+  for move in played[1..] { _ = is_accepted(edit recorder, move) }
+  recorder
+}
+
+test "a report since any move starts at that move's checkpoint, and leaves out nothing after it" (
+  shape: Shape,
+  checkpoint_every: ShortInterval,
+  replay_percent: ReplayPercent,
+  seed: u64,
+) {
+  played = transcript(shape, seed)
+  recorder = recorded(played, shape, Options { checkpoint_every, replay_percent })
+  whole = recorder.report()
+  kept = checkpoint_moves(Report.read(whole))
+  expect recorder.report(since: Int.min_value()) == whole
+
+  // The answer only changes at a checkpoint.
+  for since in kept.flat_map(move => [move - 1, move, move + 1].list()) + [Int.max_value()] {
+    bytes = recorder.report(since)
+    report = Report.read(bytes)
+    start = kept.last_where(move => move <= since) else kept[0]
+    expect checkpoint_moves(report) == kept.filter(move => move >= start)
+    expect report.checkpoints.all(checkpoint => checkpoint.state == played[checkpoint.move].state)
+    expect report.last_move() == recorder.last_move()
+    for number in start + 1..=report.last_move() {
+      move = try report.move(number)
+      expect move.input == played[number].input and move.draws() == played[number].draws
+    }
+  }
+}
+
+test "seeks in any order give the exact state, and one outside the report changes nothing" (
+  shape: Shape,
+  checkpoint_every: ShortInterval,
+  replay_percent: ReplayPercent,
+  seed: u64,
+) {
+  played = transcript(shape, seed)
+  recorder = recorded(played, shape, Options { checkpoint_every, replay_percent })
+  var rng = random.new(seed)
+  for since in [0, rng.between(recorder.first_move(), recorder.last_move())] {
+    bytes = recorder.report(since)
+    report = Report.read(bytes)
+    var replayer = Replayer.new(report, Scrambler { largest_state: shape.largest_state })
+    var here = report.last_move()
+    replayer.seek(here)
+    for _ in 0..200 {
+      // A short step often carries on from where the game is, and a jump seldom does.
+      step = here + rng.between(-3, 3)
+      jump = rng.between(report.first_move() - 2, report.last_move() + 2)
+      target = if rng.below(2) == 0 { step } else { jump }
+      if report.first_move() <= target <= report.last_move() {
+        replayer.seek(target)
+        here = Size(target)
+      } else {
+        expect replayer.seek(target) fails NotRetained { .. }
+      }
+
+      expect replayer.position == here and replayer.game.state == played[here].state
     }
   }
 }
