@@ -9,7 +9,7 @@ import xxh
 import ./plain
 
 // A game whose state changes size, and depends on every input and draw so far.
-data Scrambler { state: List<u8> = [], largest_state: Int }
+pub data Scrambler { state: List<u8> = [], largest_state: Int }
 
 fn Scrambler.play(edit self, input: [u8], draws: [u64]) {
   var seed = xxh.xxh64(input, xxh.xxh64(@state))
@@ -20,7 +20,7 @@ fn Scrambler.play(edit self, input: [u8], draws: [u64]) {
 
 fn draws_for(input: [u8]) -> Size { input.size % 4 }
 
-Scrambler is Game {
+pub Scrambler is Game {
   fn save(self, edit out: List<u8>) { out.extend(@state) }
 
   fn load(edit self, state: [u8]) -> Bool {
@@ -34,20 +34,20 @@ Scrambler is Game {
 }
 
 // From a budget that holds a hundred checkpoints, to one that often refuses a move.
-table Shape    | budget: Size | largest_state: Int | largest_input: Int {
-  roomy        | 7000         | 16                 | 3
-  typical      | 3000         | 100                | 8
-  large_states | 1500         | 500                | 8
-  large_moves  | 1500         | 30                 | 400
-  cramped      | 700          | 700                | 200
+pub table Shape | budget: Size | largest_state: Int | largest_input: Int {
+  roomy         | 7000         | 16                 | 3
+  typical       | 3000         | 100                | 8
+  large_states  | 1500         | 500                | 8
+  large_moves   | 1500         | 30                 | 400
+  cramped       | 700          | 700                | 200
 }
 
-type ShortInterval = Int where 1 <= it <= 12
+pub type ShortInterval = Int where 1 <= it <= 12
 
-data Played { input: List<u8>, draws: List<u64>, state: List<u8> }
+pub data Played { input: List<u8>, draws: List<u64>, state: List<u8> }
 
 // Returns every move of a session, starting with move 0.
-fn transcript(shape: Shape, seed: u64) -> List<Played> {
+pub fn transcript(shape: Shape, seed: u64) -> List<Played> {
   var rng = random.new(seed), game = Scrambler { largest_state: shape.largest_state }
   var played: List<Played> = [Played { input: [], draws: [], state: [] }]
   for _ in 0..400 {
@@ -137,7 +137,7 @@ test "the newest checkpoint stays, and thinning only leaves gaps that are short 
 }
 
 // Returns the recorder as the session leaves it.
-fn recorded(played: [Played], shape: Shape, options: Options) -> Recorder {
+pub fn recorded(played: [Played], shape: Shape, options: Options) -> Recorder {
   var recorder = Recorder.new(shape.budget, played[0].state, options)
   for move in played[1..] { _ = is_accepted(edit recorder, move) }
   recorder
