@@ -169,13 +169,14 @@ fn write_checkpoint(edit pool: Pool, move: Size, log: Place, state: [u8]) -> Che
   pool.extend(edit end, state)
 
   // The header is filled in afterward, since it names the chain's last chunk.
-  edit header = pool.contents(first)
+  var header = [u8(0); header_size]
   header.store_le64(0, u64(move))
   header.store_le64(8, u64(state.size))
   header.store_le64(16, u64(log.offset))
   header.store_le32(24, log.chunk)
   header.store_le32(28, log.previous)
   header.store_le32(32, end.chunk)
+  pool.overwrite(first, header)
   Checkpoint { move, state_size: state.size, log, first, last: end.chunk }
 }
 
