@@ -27,3 +27,6 @@ pub type Draws = replay.Draws
 pub type Difference = replay.Difference
 pub type Divergence = replay.Divergence
 pub type NotRetained = replay.NotRetained
+
+// For claims and proofs.
+pub type Turn = moves.Turn

@@ -24,9 +24,17 @@ pub type Move {
 }
 
 // Two different states share a fingerprint about once in four billion times.
-pub fn fingerprint_of(state: [u8]) -> u32 { u32.wrap(xxh.xxh64(state)) }
+pub fn fingerprint_of(state: [u8]) -> u32 {
+  claim result == fingerprint(state)
+
+  u32.wrap(xxh.xxh64(state))
+}
 
 pub fn NewMove.encoded_size(self) -> Size {
+  claim never panics
+  claim result == @bytes().size
+
+  proof size_of_draws(@draws)
   input_size = varint_size(u64(@input.size)) + @input.size
   draws_size = varint_size(u64(@draws.size)) + @draws.sum(draw => varint_size(draw))
   input_size + draws_size + fingerprint_size
@@ -34,38 +42,176 @@ pub fn NewMove.encoded_size(self) -> Size {
 
 // Adds the move to the chain that ends at `end`. The pool must have room for it.
 pub fn NewMove.write(self, edit pool: Pool, edit end: Place) {
+  proved require pool.can_append(end, @bytes().size)
+  claim never panics
+  claim terminates
+  claim pool.has_appended(old pool, old end, end, @bytes())
+
   push_varint(edit pool, edit end, u64(@input.size))
   pool.extend(edit end, @input)
   push_varint(edit pool, edit end, u64(@draws.size))
-  for draw in @draws { push_varint(edit pool, edit end, draw) }
+  spec head = leb128.encoding(@input.size) + @input + leb128.encoding(@draws.size)
+  for done, draw in @draws {
+    invariant pool.has_appended(old pool, old end, end, head + draws_bytes(@draws[..done]))
+
+    push_varint(edit pool, edit end, draw)
+  }
+
   pool.extend(edit end, @fingerprint.le_bytes())
 }
 
 pub fn read(edit reader: Cursor) -> Move fails cursor.Error {
+  claim every turn: Turn {
+    if (old reader.rest).starts_with(turn.bytes()) {
+      succeeds and result.matches(turn) and old reader.rest == turn.bytes() + reader.rest
+    }
+  }
+
   input = reader.length_prefixed()
-  draw_count = reader.varint_size()
-  rest = reader.rest
-  for _ in 0..draw_count { _ = reader.varint() }
-  encoded_draws = rest[..rest.size - reader.remaining()]
+  prove every turn: Turn {
+    if (old reader.rest).starts_with(turn.bytes()) {
+      input == turn.input
+        and old reader.rest == leb128.encoding(input.size) + input + reader.rest
+        and reader.rest.starts_with(
+          leb128.encoding(turn.draws.size)
+            + draws_bytes(turn.draws)
+            + fingerprint(turn.state).le_bytes()
+        )
+    }
+  }
+
+  prove every turn: Turn {
+    if (old reader.rest).starts_with(turn.bytes()) {
+      reader.rest.starts_with(leb128.encoding(turn.draws.size) + draws_bytes(turn.draws))
+        and turn.draws.size <= reader.rest.size
+    }
+  }
+
+  encoded_draws = read_draws(edit reader)
   Move { input, encoded_draws, fingerprint: reader.le32() }
 }
 
 // The random numbers that the game drew during this move, in order.
 pub fn Move.draws(self) -> List<u64> {
+  claim every drawn: List<u64> {
+    if @encoded_draws == draws_bytes(drawn) { result == drawn }
+  }
+
   var draws = List<u64>(), at = 0
-  while leb128.read(@encoded_draws, edit at) is some(draw) { draws.push(draw) }
+  while leb128.read(@encoded_draws, edit at) is some(draw) {
+    invariant every drawn: List<u64> {
+      if @encoded_draws == draws_bytes(drawn) {
+        draws.is_prefix_of(drawn) and at == draws_bytes(draws).size
+      }
+    }
+
+    draws.push(draw)
+  }
+
   draws
 }
 
-fn varint_size(number: u64) -> Int { ((number | 1).bit_width() + 6) / 7 }
+// Reads the number of draws, and returns the bytes of that many.
+fn read_draws(edit reader: Cursor) -> [u8] fails cursor.Error {
+  from reader
+  claim every drawn: List<u64> {
+    if (old reader.rest).starts_with(leb128.encoding(drawn.size) + draws_bytes(drawn)) {
+      succeeds
+        and result == draws_bytes(drawn)
+        and old reader.rest == leb128.encoding(drawn.size) + result + reader.rest
+    }
+  }
+
+  count = reader.varint_size()
+  rest = reader.rest
+  for done in 0..count {
+    invariant every drawn: List<u64> {
+      if (old reader.rest).starts_with(leb128.encoding(drawn.size) + draws_bytes(drawn)) {
+        count == drawn.size and rest == draws_bytes(drawn[..done]) + reader.rest
+      }
+    }
+
+    _ = reader.varint()
+  }
+
+  rest[..rest.size - reader.remaining()]
+}
+
+fn varint_size(number: u64) -> Int {
+  claim result == leb128.encoding(Int(number)).size
+
+  ((number | 1).bit_width() + 6) / 7
+}
 
 // leb128.put only writes to a List, which may allocate.
 fn push_varint(edit pool: Pool, edit end: Place, number: u64) {
+  spec bytes = leb128.encoding(Int(number))
+
+  proved require pool.can_append(end, bytes.size)
+  claim never panics
+  claim terminates
+  claim pool.has_appended(old pool, old end, end, bytes)
+
   var rest = number
+  spec var done: List<u8> = []
   while rest >= 0x80 {
+    invariant bytes == done + leb128.encoding(Int(rest))
+    invariant pool.has_appended(old pool, old end, end, done)
+
+    prove u8.wrap(rest) | 0x80 == 128 + rest % 128 by bits
+    prove leb128.encoding(Int(rest)) == [u8.wrap(rest) | 0x80] + leb128.encoding(Int(rest >> 7))
     pool.push(edit end, u8.wrap(rest) | 0x80)
+    spec done = done + [u8.wrap(rest) | 0x80]
     rest >>= 7
   }
 
   pool.push(edit end, u8(rest))
+}
+
+// ## What the claims say
+
+// What really happened in a move: the arguments that `Recorder.record` was given.
+pub spec data Turn { input: List<u8>, draws: List<u64>, state: List<u8> }
+
+pub spec fn fingerprint(state: [u8]) -> u32 {
+  opaque
+  u32.wrap(xxh.xxh64_spec(state, 0))
+}
+
+pub spec fn draws_bytes(draws: [u64]) -> List<u8> {
+  claim result.size >= draws.size by { each_draw_takes_a_byte(draws) }
+
+  draws.flat_map(draw => leb128.encoding(Int(draw)))
+}
+
+spec fn move_bytes(input: [u8], draws: [u64], check: u32) -> List<u8> {
+  leb128.encoding(input.size)
+    + input
+    + leb128.encoding(draws.size)
+    + draws_bytes(draws)
+    + check.le_bytes()
+}
+
+pub spec fn Turn.bytes(self) -> List<u8> {
+  claim result.size >= 6
+
+  move_bytes(@input, @draws, fingerprint(@state))
+}
+
+pub spec fn NewMove.bytes(self) -> List<u8> { move_bytes(@input, @draws, @fingerprint) }
+
+pub spec fn Move.matches(self, turn: Turn) -> Bool {
+  @input == turn.input
+    and @encoded_draws == draws_bytes(turn.draws)
+    and @fingerprint == fingerprint(turn.state)
+}
+
+proof fn size_of_draws(draws: [u64]) {
+  claim draws.sum(draw => varint_size(draw)) == draws_bytes(draws).size
+}
+
+proof fn each_draw_takes_a_byte(draws: [u64]) {
+  claim draws.flat_map(draw => leb128.encoding(Int(draw))).size >= draws.size
+
+  if draws.size > 0 { each_draw_takes_a_byte(draws[1..]) }
 }
