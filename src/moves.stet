@@ -198,6 +198,8 @@ pub spec fn Turn.bytes(self) -> List<u8> {
   move_bytes(@input, @draws, fingerprint(@state))
 }
 
+pub spec fn turns_bytes(turns: [Turn]) -> List<u8> { turns.flat_map(turn => turn.bytes()) }
+
 pub spec fn NewMove.bytes(self) -> List<u8> { move_bytes(@input, @draws, @fingerprint) }
 
 pub spec fn Move.matches(self, turn: Turn) -> Bool {

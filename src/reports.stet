@@ -11,9 +11,9 @@
 // no way to leave one out.
 
 import crc
-import cursor
+import cursor { Cursor }
 import leb128
-import ./moves { Move }
+import ./moves { Move, Turn }
 
 const magic = "RTRC"
 const version: u8 = 1
@@ -55,6 +55,11 @@ pub fn Report.read(bytes: [u8]) -> Report fails BadReport {
   claim never panics
   claim terminates
 
+  // What the recorder exports is accepted, and nothing in it is lost or changed.
+  claim every excerpt: Excerpt {
+    if excerpt.is_valid() and bytes == excerpt.bytes() { succeeds and result.holds(excerpt) }
+  }
+
   read_body(checked_body(bytes)) catch cursor.Error(_) { fail BadReport.damaged }
 }
 
@@ -87,6 +92,10 @@ pub fn Report.checkpoint_for(self, move: Int) -> Checkpoint? {
 
 // Returns what's between the header and the checksum.
 fn checked_body(bytes: [u8]) -> [u8] fails BadReport {
+  claim every excerpt: Excerpt {
+    if excerpt.is_valid() and bytes == excerpt.bytes() { succeeds and result == excerpt.body() }
+  }
+
   if not bytes.starts_with(magic) { fail :not_a_report }
   if bytes.size < header_size + checksum_size { fail :damaged }
   if bytes[magic.size] != version { fail :unknown_version(bytes[magic.size]) }
@@ -97,6 +106,10 @@ fn checked_body(bytes: [u8]) -> [u8] fails BadReport {
 }
 
 fn read_body(body: [u8]) -> Report {
+  claim every excerpt: Excerpt {
+    if excerpt.is_valid() and body == excerpt.body() { succeeds and result.holds(excerpt) }
+  }
+
   var reader = cursor.new(body), checkpoints = List<Checkpoint>(), played = List<Move>()
   first_move = reader.varint_size()
   var move = first_move
@@ -110,15 +123,171 @@ fn read_body(body: [u8]) -> Report {
       checkpoints[0].move == first_move
     }
 
-    checkpoints.push(Checkpoint { move, state: reader.length_prefixed() })
-    var stretch = cursor.new(reader.length_prefixed())
-    while not stretch.is_at_end() { played.push(moves.read(edit stretch)) }
+    invariant every excerpt: Excerpt {
+      if excerpt.is_valid() and body == excerpt.body() {
+        checkpoints.size < excerpt.starts.size
+          and first_move == excerpt.starts[0]
+          and move == excerpt.starts[checkpoints.size]
+          and reader.rest == excerpt.stretches_from(checkpoints.size)
+          and excerpt.begins_with(checkpoints, played)
+      }
+    }
+
+    prove every excerpt: Excerpt {
+      if excerpt.is_valid() and body == excerpt.body() {
+        reader.rest
+            == excerpt.stretch(checkpoints.size).bytes()
+              + excerpt.stretches_from(checkpoints.size + 1)
+          and reader.rest.starts_with(excerpt.stretch(checkpoints.size).bytes())
+      }
+    }
+
+    checkpoints.push(Checkpoint { move, state: read_stretch(edit reader, edit played) })
+    prove every excerpt: Excerpt {
+      if excerpt.is_valid() and body == excerpt.body() {
+        reader.rest == excerpt.stretches_from(checkpoints.size)
+          and first_move + played.size == excerpt.end_of(checkpoints.size - 1)
+          and excerpt.begins_with(checkpoints, played)
+      }
+    }
 
     reached = Size.of(first_move + played.size) else fail BadReport.damaged
     if reader.is_at_end() { return Report { checkpoints, moves: played } }
     if reached == move { fail BadReport.damaged }
     move = reached
   }
+}
+
+// Returns a stretch's state, and adds its moves to `played`.
+fn read_stretch(edit reader: Cursor, edit played: List<Move>) -> [u8] fails cursor.Error {
+  claim played.size >= old played.size
+  claim if succeeds { reader.remaining() < old reader.remaining() }
+  claim every stretch: Stretch {
+    if (old reader.rest).starts_with(stretch.bytes()) {
+      succeeds
+        and result == stretch.state
+        and have_added(old played, played, stretch.turns)
+        and old reader.rest == stretch.bytes() + reader.rest
+    }
+  }
+
+  state = reader.length_prefixed()
+  var encoded = cursor.new(reader.length_prefixed())
+  while not encoded.is_at_end() {
+    spec done = played.size - old played.size
+
+    invariant done >= 0
+    invariant every stretch: Stretch {
+      if (old reader.rest).starts_with(stretch.bytes()) {
+        done <= stretch.turns.size
+          and have_added(old played, played, stretch.turns[..done])
+          and encoded.rest == moves.turns_bytes(stretch.turns[done..])
+      }
+    }
+
+    prove every stretch: Stretch {
+      if (old reader.rest).starts_with(stretch.bytes()) {
+        done < stretch.turns.size
+          and encoded.rest
+            == stretch.turns[done].bytes() + moves.turns_bytes(stretch.turns[done + 1..])
+          and encoded.rest.starts_with(stretch.turns[done].bytes())
+      }
+    }
+
+    played.push(moves.read(edit encoded))
+  }
+
+  state
+}
+
+// ## What the claims say
+
+// Whether each of the report's states and moves is the one that was played. `played[0]` only has
+// the starting state.
+pub spec fn Report.is_true_to(self, played: [Turn]) -> Bool {
+  @last_move() < played.size
+    and (every checkpoint in @checkpoints {
+      played.get(checkpoint.move) is some(turn) and checkpoint.state == turn.state
+    })
+    and every number in @first_move() + 1..=@last_move() {
+      @move(number) is some(move) and move.matches(played[number])
+    }
+}
+
+// A part of the play: a checkpoint at each of `starts`, and each move from the first of those on.
+internal spec data Excerpt { played: List<Turn>, starts: List<Int>, last_move: Int }
+
+// A checkpoint's state, and the moves up to the next one.
+internal spec data Stretch { state: List<u8>, turns: List<Turn> }
+
+internal spec fn Excerpt.is_valid(self) -> Bool {
+  @starts.size > 0
+    and @last_move < @played.size
+    and @last_move <= Size.largest()
+    and (every start in @starts { 0 <= start <= @last_move })
+    and every later in 0..@starts.size {
+      every earlier in 0..later { @starts[earlier] < @starts[later] }
+    }
+}
+
+// The format that's described at the top of this file.
+internal spec fn Excerpt.bytes(self) -> List<u8> {
+  require @is_valid()
+
+  checked = magic.bytes + [version] + @body()
+  checked + crc.crc32_of(0, checked).le_bytes()
+}
+
+spec fn Excerpt.body(self) -> List<u8> {
+  require @is_valid()
+
+  leb128.encoding(@starts[0]) + @stretches_from(0)
+}
+
+internal spec fn Excerpt.stretches_from(self, index: Int) -> List<u8> {
+  require @is_valid(), index >= 0
+  decreases max(0, @starts.size - index)
+  claim result.is_empty() == (index >= @starts.size)
+
+  if index >= @starts.size { [] } else { @stretch(index).bytes() + @stretches_from(index + 1) }
+}
+
+internal spec fn Excerpt.stretch(self, index: Int) -> Stretch {
+  require @is_valid(), 0 <= index < @starts.size
+
+  start = @starts[index]
+  Stretch { state: @played[start].state, turns: @played[start + 1..@end_of(index) + 1] }
+}
+
+spec fn Excerpt.end_of(self, index: Int) -> Int { @starts.get(index + 1) else @last_move }
+
+internal spec fn Stretch.bytes(self) -> List<u8> {
+  encoded = moves.turns_bytes(@turns)
+  leb128.encoding(@state.size) + @state + leb128.encoding(encoded.size) + encoded
+}
+
+internal spec fn Report.holds(self, excerpt: Excerpt) -> Bool {
+  excerpt.is_valid()
+    and excerpt.begins_with(@checkpoints, @moves)
+    and @checkpoints.size == excerpt.starts.size
+    and @last_move() == excerpt.last_move
+}
+
+spec fn Excerpt.begins_with(self, checkpoints: [Checkpoint], found: [Move]) -> Bool {
+  require @is_valid()
+
+  checkpoints.size <= @starts.size
+    and @starts[0] + found.size <= @last_move
+    and (every index, checkpoint in checkpoints {
+      checkpoint.move == @starts[index] and checkpoint.state == @played[@starts[index]].state
+    })
+    and every index, move in found { move.matches(@played[@starts[0] + 1 + index]) }
+}
+
+spec fn have_added(before: [Move], after: [Move], turns: [Turn]) -> Bool {
+  after.size == before.size + turns.size
+    and before.is_prefix_of(after)
+    and every index in before.size..after.size { after[index].matches(turns[index - before.size]) }
 }
 
 spec fn are_in_order(checkpoints: [Checkpoint]) -> Bool {
