@@ -38,7 +38,7 @@ pub type Pool {
 }
   claim @bytes.size == @links.size * chunk_size and @links.size <= u32.max_value()
   claim @homes.size == @links.size and @free_stack.size == @free
-  claim @free + @chains.sum(chain => chain.chunks.size - chain.freed) == @links.size
+  claim @free + @chains.sum(chain => chain.held()) == @links.size
   claim if @free > 0 { @first_free == @free_stack[@free - 1] }
 
   // A chunk has one home, so it's never in two chains, or both in a chain and free. None is lost.
@@ -282,6 +282,8 @@ pub spec fn Pool.starts_chain(self, chunk: Chunk) -> Bool {
   id = @chain_of(chunk)
   0 <= id < @chains.size and @chains[id].has_chunk(0, chunk)
 }
+
+pub spec fn Chain.held(self) -> Int { @chunks.size - @freed }
 
 // Whether this is the chain's chunk at that index, and it hasn't been freed.
 pub spec fn Chain.has_chunk(self, index: Int, chunk: Chunk) -> Bool {

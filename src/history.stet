@@ -9,8 +9,8 @@
 // leads to the next checkpoint. So there's no index outside the pool to run out or to grow.
 
 import leb128
-import ./chunks { Chunk, Place, Pool }
-import ./moves { NewMove }
+import ./chunks { Chain, Chunk, Place, Pool }
+import ./moves { NewMove, Turn }
 import ./reports
 import ./thinning { ReplayPercent }
 
@@ -19,6 +19,9 @@ data Checkpoint { move: Size, state_size: Size, log: Place, first: Chunk, last: 
 
 const header_size = 36
 
+// A checkpoint that's still kept, and its position among the pool's chains. The log's is 0.
+spec data Kept { header: Checkpoint, chain: Int }
+
 pub type History {
   pool: Pool,
   replay_percent: ReplayPercent,
@@ -26,7 +29,26 @@ pub type History {
   newest: Checkpoint,
   log_end: Place,
   pub readonly last_move: Size,
+
+  // Every move up to the last, starting with move 0.
+  pub readonly played: ProofOnly<List<Turn>>,
+  kept: ProofOnly<List<Kept>>,
 }
+  // The history begins with a checkpoint, and its checkpoints are in order.
+  claim @kept.size > 0 and @kept[0].header == @oldest and @kept[@kept.size - 1].header == @newest
+  claim are_in_order(@kept) and @newest.move <= @last_move and @played.size == @last_move + 1
+
+  // Each checkpoint is complete, and leads to the next.
+  claim every kept in @kept { kept.is_stored(@pool.chains, @played) }
+  claim are_linked(@kept, @pool.chains)
+
+  // The log has every move after each checkpoint.
+  claim @pool.chains.size > 0 and @pool.chains[0].ends_at(@log_end)
+  claim every kept in @kept { kept.header.is_followed_in(@pool.chains[0], @played) }
+
+  // Every chunk that they don't need is free.
+  claim @pool.chains[0].freed == @oldest.log.offset / chunks.chunk_size
+  claim @pool.free + @pool.chains[0].held() + @kept.sum(kept => kept.chunks()) == @pool.capacity()
 
 // The chunks that a checkpoint of a state of this size takes.
 pub fn checkpoint_chunks(state_size: Size) -> Size { chunks.needed_for(header_size + state_size) }
@@ -36,24 +58,54 @@ pub fn chunks_to_start(state_size: Size) -> Size { checkpoint_chunks(state_size)
 
 pub fn History.new(capacity: u32, replay_percent: ReplayPercent, state: [u8]) -> History {
   require chunks_to_start(state.size) <= capacity
+  claim result.played == [Turn { input: [], draws: [], state }]
+  claim result.capacity() == capacity and result.last_move == 0
 
   var pool = Pool.new(capacity)
   log_end = pool.start_chain()
   only = write_checkpoint(edit pool, 0, log_end, state)
-  History { pool, replay_percent, oldest: only, newest: only, log_end, last_move: 0 }
+  History {
+    pool,
+    replay_percent,
+    oldest: only,
+    newest: only,
+    log_end,
+    last_move: 0,
+    played: proof_only([Turn { input: [], draws: [], state }]),
+    kept: proof_only([Kept { header: only, chain: 1 }]),
+  }
 }
 
 // Forgets everything, and begins again with the state after this move.
-pub fn History.restart(edit self, move: Size, state: [u8]) {
+pub fn History.restart(edit self, move: Size, state: [u8], played: ProofOnly<List<Turn>>) {
   require chunks_to_start(state.size) <= @capacity()
+  proved require played.size == move + 1 and played[move].state == state
+  claim never panics
+  claim terminates
+  claim @played == played and @last_move == move and @first_move() == move
+  claim @newest_checkpoint() == move and @capacity() == (old self).capacity()
 
-  while @oldest != @newest { @drop_oldest_stretch() }
+  while @oldest != @newest {
+    invariant @capacity() == (old self).capacity()
+
+    spec left = @kept.size
+
+    decreases left
+
+    @drop_oldest_stretch()
+  }
+
+  prove @kept.size == 1
+  prove @pool.chain_of(@newest.first) == @kept[0].chain
   @newest.release(edit @pool)
+  prove @pool.chain_of(@newest.log.chunk) == 0
   @pool.release_front(@newest.log, @log_end)
 
   @newest = write_checkpoint(edit @pool, move, @log_end, state)
   @oldest = @newest
   @last_move = move
+  @played = played
+  @kept = proof_only([Kept { header: @newest, chain: @pool.chains.size - 1 }])
 }
 
 pub fn History.capacity(self) -> Size { @pool.capacity() }
@@ -67,12 +119,32 @@ pub fn History.pinned_with(self, move_size: Size) -> Size {
   checkpoint_chunks(@newest.state_size) + log_chunks
 }
 
-pub fn History.add_move(edit self, move: NewMove) {
+// Whether the moves' numbers and the log's offsets, which only ever grow, can take this move.
+pub fn History.can_count(self, move_size: Size) -> Bool {
+  @last_move < Size.largest() and @log_end.offset + move_size <= Size.largest()
+}
+
+pub fn History.add_move(edit self, move: NewMove, turn: ProofOnly<Turn>) {
   require @pinned_with(move.encoded_size()) <= @capacity()
+  proved require move.bytes() == turn.bytes() and @can_count(move.encoded_size())
+  claim never panics
+  claim terminates
+  claim @played == old @played + [turn] and @last_move == old @last_move + 1
+  claim @newest == old @newest and @capacity() == (old self).capacity()
+  claim @log_end.offset == old @log_end.offset + turn.bytes().size
 
   @make_room(@log_end.growth(move.encoded_size()))
+  prove @pool.chain_of(@log_end.chunk) == 0
   move.write(edit @pool, edit @log_end)
   @last_move += 1
+  prove every kept in @kept {
+    moves.turns_bytes((@played + [turn])[kept.header.move + 1..])
+      == moves.turns_bytes(@played[kept.header.move + 1..]) + turn.bytes()
+  } by {
+    moves.one_more_turn(@played, kept.header.move + 1, turn)
+  }
+
+  @played = proof_only(@played + [turn])
 }
 
 pub fn History.can_add_checkpoint(self, state_size: Size) -> Bool {
@@ -82,11 +154,18 @@ pub fn History.can_add_checkpoint(self, state_size: Size) -> Bool {
 // Adds the state after the last move. The checkpoint before it stays pinned until it's complete.
 pub fn History.add_checkpoint(edit self, state: [u8]) {
   require @newest_checkpoint() < @last_move, @can_add_checkpoint(state.size)
+  proved require @played[@last_move].state == state
+  claim never panics
+  claim terminates
+  claim @played == old @played and @last_move == old @last_move and @log_end == old @log_end
+  claim @newest_checkpoint() == @last_move and @capacity() == (old self).capacity()
+  claim @first_move() <= (old self).newest_checkpoint()
 
   @make_room(checkpoint_chunks(state.size))
   added = write_checkpoint(edit @pool, @last_move, @log_end, state)
   @pool.link(@newest.last, added.first)
   @newest = added
+  @kept = proof_only(@kept + [Kept { header: added, chain: @pool.chains.size - 1 }])
 }
 
 // Returns a report that starts at the latest checkpoint that isn't after `since`, or else at the
@@ -119,7 +198,18 @@ fn History.make_room(edit self, needed: Size) {
   claim before Checkpoint.release(released, _) { released.first != old @newest.first }
   claim @newest == old @newest
 
+  proved require @pinned_with(0) + needed <= @capacity()
+  claim never panics
+  claim terminates
+  claim @pool.free >= needed and @has_same_end(old self)
+
   while @pool.free < needed {
+    invariant @has_same_end(old self)
+
+    spec left = @kept.size
+
+    decreases left
+
     if not @thin_one() { @drop_oldest_stretch() }
   }
 }
@@ -130,16 +220,34 @@ fn History.make_room(edit self, needed: Size) {
 // The search is short however many checkpoints there are. It only passes those whose gaps are wide
 // for their age, so their number grows with the logarithm of the history's length.
 fn History.thin_one(edit self) -> Bool {
+  claim before Checkpoint.release(released, _) { released.first != old @newest.first }
+  claim never panics
+  claim terminates
+  claim @has_same_end(old self)
+  claim if result { @kept.size < old @kept.size } else { identical(self, old self) }
+
+  spec var at = 1
   var before = @oldest
   var middle = @after(before) else return false
   while @after(middle) is some(next) {
+    invariant 1 <= at < @kept.size and before == @kept[at - 1].header and middle == @kept[at].header
+    invariant identical(self, old self)
+
+    spec left = @kept.size - at
+
+    decreases left
+
     if thinning.may_thin(before.move, next.move, @last_move, @replay_percent) {
+      prove @pool.chain_of(before.last) == @kept[at - 1].chain
       @pool.link(before.last, next.first)
+      prove @pool.chain_of(middle.first) == @kept[at].chain
       middle.release(edit @pool)
+      @kept = proof_only(@kept.without(at))
       return true
     }
 
     (before, middle) = (middle, next)
+    spec at += 1
   }
 
   false
@@ -147,41 +255,93 @@ fn History.thin_one(edit self) -> Bool {
 
 // Drops the oldest checkpoint together with the moves that only it could replay.
 fn History.drop_oldest_stretch(edit self) {
+  proved require @kept.size > 1
+  claim before Checkpoint.release(released, _) { released.first != old @newest.first }
+  claim never panics
+  claim @has_same_end(old self) and @kept == (old @kept)[1..]
+
   second = @after(@oldest) else panic("what's added has to fit beside the pinned chunks")
+  prove second == @kept[1].header and @pool.chain_of(@oldest.log.chunk) == 0
   @pool.release_front(@oldest.log, second.log)
+  prove @pool.chain_of(@oldest.first) == @kept[0].chain
   @oldest.release(edit @pool)
   @oldest = second
+  @kept = proof_only(@kept[1..])
 }
 
 fn History.after(self, checkpoint: Checkpoint) -> Checkpoint? {
+  proved require any kept in @kept { kept.header == checkpoint }
+  claim never panics
+  claim every at, kept in @kept {
+    if kept.header == checkpoint { result == @kept.get(at + 1)?.header }
+  }
+
   if checkpoint.first == @newest.first { return none }
+
+  spec at = @kept.find_where(kept => kept.header == checkpoint) else 0
+  prove at + 1 < @kept.size and @pool.after(checkpoint.last) == @kept[at + 1].header.first
+  prove @pool.chain_of(@kept[at + 1].header.first) == @kept[at + 1].chain
+  prove @kept[at + 1].header.has_header(@pool.chains[@kept[at + 1].chain].bytes[..header_size])
   read_header(@pool, @pool.after(checkpoint.last))
 }
 
 fn Checkpoint.release(self, edit pool: Pool) {
+  spec id = (old pool).chain_of(@first)
+  spec chain = (old pool.chains)[id]
+
+  proved require pool.starts_chain(@first) and chain.has_chunk(chain.chunks.size - 1, @last)
+  proved require chain.bytes.size == header_size + @state_size <= Size.largest()
+  claim never panics
+  claim pool.has_changed(old pool, id, Chain { ..chain, freed: chain.chunks.size })
+  claim pool.free == old pool.free + checkpoint_chunks(@state_size)
+
   pool.release(@first, @last, checkpoint_chunks(@state_size))
 }
 
 fn write_checkpoint(edit pool: Pool, move: Size, log: Place, state: [u8]) -> Checkpoint {
+  proved require checkpoint_chunks(state.size) <= pool.free
+  claim never panics
+  claim terminates
+  claim result.move == move and result.log == log
+  claim pool.chains.size == old pool.chains.size + 1 and (old pool.chains).is_prefix_of(pool.chains)
+  claim result.is_stored_in(pool.chains[old pool.chains.size], state)
+  claim pool.free == old pool.free - checkpoint_chunks(state.size)
+  claim pool.capacity() == (old pool).capacity()
+
   var end = pool.start_chain()
   first = end.chunk
   pool.extend(edit end, [u8(0); header_size])
   pool.extend(edit end, state)
 
   // The header is filled in afterward, since it names the chain's last chunk.
+  written = Checkpoint { move, state_size: state.size, log, first, last: end.chunk }
+  pool.overwrite(first, written.header())
+  written
+}
+
+fn Checkpoint.header(self) -> [u8; header_size] {
+  claim @has_header(result)
+
   var header = [u8(0); header_size]
-  header.store_le64(0, u64(move))
-  header.store_le64(8, u64(state.size))
-  header.store_le64(16, u64(log.offset))
-  header.store_le32(24, log.chunk)
-  header.store_le32(28, log.previous)
-  header.store_le32(32, end.chunk)
-  pool.overwrite(first, header)
-  Checkpoint { move, state_size: state.size, log, first, last: end.chunk }
+  header.store_le64(0, u64(@move))
+  header.store_le64(8, u64(@state_size))
+  header.store_le64(16, u64(@log.offset))
+  header.store_le32(24, @log.chunk)
+  header.store_le32(28, @log.previous)
+  header.store_le32(32, @last)
+  header
 }
 
 fn read_header(pool: Pool, first: Chunk) -> Checkpoint {
+  spec chain = pool.chains[pool.chain_of(first)]
+
+  proved require pool.starts_chain(first) and chain.bytes.size >= header_size
+  proved require any stored: Checkpoint { stored.has_header(chain.bytes[..header_size]) }
+  claim never panics
+  claim result.first == first and result.has_header(chain.bytes[..header_size])
+
   header = pool.contents(first)
+  prove header[..header_size] == chain.bytes[..header_size]
   Checkpoint {
     move: Size(header.load_le64(0)),
     state_size: Size(header.load_le64(8)),
@@ -192,5 +352,66 @@ fn read_header(pool: Pool, first: Chunk) -> Checkpoint {
     },
     first,
     last: header.load_le32(32),
+  }
+}
+
+// ## What the claims say
+
+// Only older checkpoints and moves can have gone.
+spec fn History.has_same_end(self, before: History) -> Bool {
+  @newest == before.newest
+    and @log_end == before.log_end
+    and @last_move == before.last_move
+    and @played == before.played
+    and @capacity() == before.capacity()
+    and @replay_percent == before.replay_percent
+}
+
+spec fn Kept.chunks(self) -> Int { (header_size + @header.state_size) / chunks.chunk_size + 1 }
+
+spec fn Kept.is_stored(self, chains: [Chain], played: [Turn]) -> Bool {
+  0 < @chain < chains.size
+    and @header.move < played.size
+    and @header.is_stored_in(chains[@chain], played[@header.move].state)
+}
+
+spec fn Checkpoint.is_stored_in(self, chain: Chain, state: [u8]) -> Bool {
+  @state_size == state.size
+    and chain.has_chunk(0, @first)
+    and chain.has_chunk(chain.chunks.size - 1, @last)
+    and chain.bytes.size == header_size + state.size <= Size.largest()
+    and @has_header(chain.bytes[..header_size])
+    and chain.bytes[header_size..] == state
+}
+
+spec fn Checkpoint.has_header(self, header: [u8]) -> Bool {
+  header.size == header_size
+    and header.load_le64(0) == @move
+    and header.load_le64(8) == @state_size
+    and header.load_le64(16) == @log.offset
+    and header.load_le32(24) == @log.chunk
+    and header.load_le32(28) == @log.previous
+    and header.load_le32(32) == @last
+}
+
+spec fn Checkpoint.is_followed_in(self, log: Chain, played: [Turn]) -> Bool {
+  log.has(@log)
+    and @move < played.size
+    and log.bytes[@log.offset..] == moves.turns_bytes(played[@move + 1..])
+}
+
+spec fn are_in_order(kept: [Kept]) -> Bool {
+  every later in 0..kept.size {
+    every earlier in 0..later {
+      kept[earlier].header.move < kept[later].header.move
+        and kept[earlier].header.log.offset <= kept[later].header.log.offset
+        and kept[earlier].chain < kept[later].chain
+    }
+  }
+}
+
+spec fn are_linked(kept: [Kept], chains: [Chain]) -> Bool {
+  every at in 1..kept.size {
+    chains.get(kept[at - 1].chain) is some(chain) and chain.next == kept[at].header.first
   }
 }

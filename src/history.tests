@@ -3,7 +3,11 @@ import ./reports { Report }
 // This takes 16 bytes, so four of them fill a chunk.
 fn History.play(edit self, count: Size) {
   for _ in 0..count {
-    @add_move(NewMove { input: "move {(@last_move + 1).zero_pad(5)}", draws: [], fingerprint: 0 })
+    input = "move {(@last_move + 1).zero_pad(5)}"
+    @add_move(
+      NewMove { input, draws: [], fingerprint: 0 },
+      proof_only(Turn { input: input.bytes, draws: [], state: [] }),
+    )
   }
 }
 
@@ -70,7 +74,7 @@ test "a restart gives back every chunk" {
   var history = History.new(20, 50, "state 0")
   history.play_stretches(each(0, 1, 50))
   history.play(each(0, 3, 9))
-  history.restart(500, "state 500")
+  history.restart(500, "state 500", proof_only([]))
   expect history.pool.free == 18
   expect history.checkpoint_moves() == [500]
 }

@@ -217,3 +217,10 @@ proof fn each_draw_takes_a_byte(draws: [u64]) {
 
   if draws.size > 0 { each_draw_takes_a_byte(draws[1..]) }
 }
+
+internal proof fn one_more_turn(turns: [Turn], start: Int, turn: Turn) {
+  require 0 <= start <= turns.size
+  claim turns_bytes((turns + [turn])[start..]) == turns_bytes(turns[start..]) + turn.bytes()
+
+  prove (turns + [turn])[start..] == turns[start..] + [turn]
+}

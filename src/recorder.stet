@@ -2,7 +2,7 @@
 
 import ./chunks
 import ./history { History }
-import ./moves { NewMove }
+import ./moves { NewMove, Turn }
 import ./thinning { ReplayPercent }
 
 // A number of bytes. The upper limit lets chunks be numbered in 32 bits.
@@ -19,8 +19,16 @@ NoRoom is Shown {
   fn text(self) -> Text { "the recorder needs a budget of at least {@needed} bytes" }
 }
 
-pub type Recorder { history: History, checkpoint_every: Interval, pub readonly moves_played: Size }
+pub type Recorder {
+  history: History,
+  checkpoint_every: Interval,
+  pub readonly moves_played: Size,
+
+  // Every move that `record` was given, even if it was refused, after one for the starting state.
+  pub readonly played: ProofOnly<List<Turn>>,
+}
   claim @history.last_move <= @moves_played
+  claim @played.size == @moves_played + 1 and @history.played.is_prefix_of(@played)
 
 // Allocates the whole budget, and takes `state` as the checkpoint of move 0.
 pub fn Recorder.new(budget: Budget, state: [u8], options: Options = Options {}) -> Recorder
@@ -33,6 +41,7 @@ pub fn Recorder.new(budget: Budget, state: [u8], options: Options = Options {}) 
     history: History.new(u32(capacity), options.replay_percent, state),
     checkpoint_every: options.checkpoint_every,
     moves_played: 0,
+    played: proof_only([Turn { input: [], draws: [], state }]),
   }
 }
 
@@ -54,16 +63,17 @@ pub fn Recorder.record(edit self, input: [u8], draws: [u64], state: [u8]) fails 
 
   has_missed_a_move = @last_move() < @moves_played
   @moves_played += 1
+  @played = proof_only(@played + [Turn { input, draws, state }])
   if has_missed_a_move {
     check_room(history.chunks_to_start(state.size), @history.capacity())
-    @history.restart(@moves_played, state)
+    @history.restart(@moves_played, state, @played)
     return
   }
 
   move = NewMove { input, draws, fingerprint: moves.fingerprint_of(state) }
   pinned = @history.pinned_with(move.encoded_size())
   check_room(pinned, @history.capacity())
-  @history.add_move(move)
+  @history.add_move(move, proof_only(Turn { input, draws, state }))
 
   // A checkpoint that doesn't fit stays due, in case a later state is smaller.
   if @is_checkpoint_due(pinned) and @history.can_add_checkpoint(state.size) {
