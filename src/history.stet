@@ -59,7 +59,8 @@ pub fn chunks_to_start(state_size: Size) -> Size { checkpoint_chunks(state_size)
 pub fn History.new(capacity: u32, replay_percent: ReplayPercent, state: [u8]) -> History {
   require chunks_to_start(state.size) <= capacity
   claim result.played == [Turn { input: [], draws: [], state }]
-  claim result.capacity() == capacity and result.last_move == 0
+  claim result.capacity() == capacity and result.last_move == 0 and result.bytes_logged() == 0
+  claim result.pinned_with(0) == chunks_to_start(state.size)
 
   var pool = Pool.new(capacity)
   log_end = pool.start_chain()
@@ -83,10 +84,10 @@ pub fn History.restart(edit self, move: Size, state: [u8], played: ProofOnly<Lis
   claim never panics
   claim terminates
   claim @played == played and @last_move == move and @first_move() == move
-  claim @newest_checkpoint() == move and @capacity() == (old self).capacity()
+  claim @capacity() == (old self).capacity() and @log_end == old @log_end
 
   while @oldest != @newest {
-    invariant @capacity() == (old self).capacity()
+    invariant @has_same_end(old self)
 
     spec left = @kept.size
 
@@ -112,6 +113,9 @@ pub fn History.capacity(self) -> Size { @pool.capacity() }
 pub fn History.first_move(self) -> Size { @oldest.move }
 pub fn History.newest_checkpoint(self) -> Size { @newest.move }
 
+// This counts the moves that have been dropped too.
+pub fn History.bytes_logged(self) -> Size { @log_end.offset }
+
 // The chunks that couldn't be given up if this move were added: those of the newest checkpoint, and
 // of the log from there on.
 pub fn History.pinned_with(self, move_size: Size) -> Size {
@@ -119,14 +123,11 @@ pub fn History.pinned_with(self, move_size: Size) -> Size {
   checkpoint_chunks(@newest.state_size) + log_chunks
 }
 
-// Whether the moves' numbers and the log's offsets, which only ever grow, can take this move.
-pub fn History.can_count(self, move_size: Size) -> Bool {
-  @last_move < Size.largest() and @log_end.offset + move_size <= Size.largest()
-}
-
 pub fn History.add_move(edit self, move: NewMove, turn: ProofOnly<Turn>) {
   require @pinned_with(move.encoded_size()) <= @capacity()
-  proved require move.bytes() == turn.bytes() and @can_count(move.encoded_size())
+  proved require move.bytes() == turn.bytes()
+  proved require @last_move < Size.largest()
+    and @bytes_logged() + turn.bytes().size <= Size.largest()
   claim never panics
   claim terminates
   claim @played == old @played + [turn] and @last_move == old @last_move + 1
@@ -159,7 +160,7 @@ pub fn History.add_checkpoint(edit self, state: [u8]) {
   claim terminates
   claim @played == old @played and @last_move == old @last_move and @log_end == old @log_end
   claim @newest_checkpoint() == @last_move and @capacity() == (old self).capacity()
-  claim @first_move() <= (old self).newest_checkpoint()
+  claim @pinned_with(0) == chunks_to_start(state.size)
 
   @make_room(checkpoint_chunks(state.size))
   added = write_checkpoint(edit @pool, @last_move, @log_end, state)

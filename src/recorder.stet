@@ -26,14 +26,27 @@ pub type Recorder {
 
   // Every move that `record` was given, even if it was refused, after one for the starting state.
   pub readonly played: ProofOnly<List<Turn>>,
+  pub readonly budget: ProofOnly<Budget>,
 }
   claim @history.last_move <= @moves_played
   claim @played.size == @moves_played + 1 and @history.played.is_prefix_of(@played)
+  claim @history.capacity() == @budget / chunks.chunk_cost
+  claim max(@moves_played, @history.bytes_logged()) <= moves.turns_bytes(@played).size
+
+  // While the moves are small, half of the pool can be cleared for the next move and its state.
+  claim if are_small(@played, @budget) {
+    @history.last_move == @moves_played and 2 * @history.pinned_with(0) <= @history.capacity()
+  }
 
 // Allocates the whole budget, and takes `state` as the checkpoint of move 0.
 pub fn Recorder.new(budget: Budget, state: [u8], options: Options = Options {}) -> Recorder
     fails NoRoom {
   claim if succeeds { result.moves_played == 0 and result.last_move() == 0 }
+  claim if succeeds {
+    result.played == [Turn { input: [], draws: [], state }] and result.budget == budget
+  }
+
+  claim if are_small([Turn { input: [], draws: [], state }], budget) { succeeds }
 
   capacity = budget / chunks.chunk_cost
   check_room(history.chunks_to_start(state.size), capacity)
@@ -42,6 +55,7 @@ pub fn Recorder.new(budget: Budget, state: [u8], options: Options = Options {}) 
     checkpoint_every: options.checkpoint_every,
     moves_played: 0,
     played: proof_only([Turn { input: [], draws: [], state }]),
+    budget: proof_only(budget),
   }
 }
 
@@ -53,6 +67,14 @@ pub fn Recorder.new(budget: Budget, state: [u8], options: Options = Options {}) 
 pub fn Recorder.record(edit self, input: [u8], draws: [u64], state: [u8]) fails NoRoom {
   claim never allocates
   claim never frees
+  claim terminates
+  claim never panics except [counters_are_full]
+  claim before counters_are_full() {
+    moves.turns_bytes(old @played + [Turn { input, draws, state }]).size > Size.largest()
+  }
+
+  claim @played == old @played + [Turn { input, draws, state }] and @budget == old @budget
+  claim if are_small(@played, @budget) { succeeds }
   claim @moves_played == old @moves_played + 1
   claim if succeeds { @last_move() == @moves_played } else { identical(@history, old @history) }
 
@@ -62,7 +84,7 @@ pub fn Recorder.record(edit self, input: [u8], draws: [u64], state: [u8]) fails 
   }
 
   has_missed_a_move = @last_move() < @moves_played
-  @moves_played += 1
+  @moves_played = Size.of(@moves_played + 1) else counters_are_full()
   @played = proof_only(@played + [Turn { input, draws, state }])
   if has_missed_a_move {
     check_room(history.chunks_to_start(state.size), @history.capacity())
@@ -71,12 +93,15 @@ pub fn Recorder.record(edit self, input: [u8], draws: [u64], state: [u8]) fails 
   }
 
   move = NewMove { input, draws, fingerprint: moves.fingerprint_of(state) }
-  pinned = @history.pinned_with(move.encoded_size())
+  size = move.encoded_size()
+  pinned = @history.pinned_with(size)
   check_room(pinned, @history.capacity())
+  if @history.bytes_logged() + size > Size.largest() { counters_are_full() }
   @history.add_move(move, proof_only(Turn { input, draws, state }))
 
   // A checkpoint that doesn't fit stays due, in case a later state is smaller.
-  if @is_checkpoint_due(pinned) and @history.can_add_checkpoint(state.size) {
+  if is_checkpoint_due(@history, @checkpoint_every, pinned)
+      and @history.can_add_checkpoint(state.size) {
     @history.add_checkpoint(state)
   }
 }
@@ -92,11 +117,22 @@ pub fn Recorder.last_move(self) -> Size { @history.last_move }
 pub fn Recorder.report(self, since: Int = 0) -> List<u8> { @history.report(since) }
 
 // Large moves bring a checkpoint forward, to be taken while there's still room for it.
-fn Recorder.is_checkpoint_due(self, pinned: Size) -> Bool {
-  @last_move() - @history.newest_checkpoint() >= @checkpoint_every
-    or 2 * pinned > @history.capacity()
+fn is_checkpoint_due(kept: History, interval: Interval, pinned: Size) -> Bool {
+  kept.last_move - kept.newest_checkpoint() >= interval or 2 * pinned > kept.capacity()
 }
 
 fn check_room(needed_chunks: Size, capacity: Size) fails NoRoom {
   if needed_chunks > capacity { fail NoRoom { needed: needed_chunks * chunks.chunk_cost } }
+}
+
+// Moves and their bytes are counted from the start of play, and this is where those counts end.
+fn counters_are_full() -> never {
+  panic("the recorder has been given over 2^56 bytes of moves")
+}
+
+// Whether the budget is at least 2 KiB, and no move or state takes over a fifth of it.
+pub spec fn are_small(played: [Turn], budget: Int) -> Bool {
+  budget >= 2048 and every turn in played {
+    turn.bytes().size <= budget / 5 and turn.state.size <= budget / 5
+  }
 }
