@@ -11,7 +11,7 @@
 import leb128
 import ./chunks { Chain, Chunk, Place, Pool }
 import ./moves { NewMove, Turn }
-import ./reports
+import ./reports { Excerpt, Stretch }
 import ./thinning { ReplayPercent }
 
 // A checkpoint's header. `log` is where the move after it starts.
@@ -172,25 +172,76 @@ pub fn History.add_checkpoint(edit self, state: [u8]) {
 // Returns a report that starts at the latest checkpoint that isn't after `since`, or else at the
 // oldest.
 pub fn History.report(self, since: Int) -> List<u8> {
-  var start = @oldest
-  while @after(start) is some(next) and next.move <= since { start = next }
+  claim never panics
+  claim terminates
+  claim result == @excerpt(@start_for(since)).bytes()
 
-  reports.framed(start.move, (edit out) => {
-    var remaining: Checkpoint? = start
-    while remaining is some(checkpoint) {
-      @put_stretch(checkpoint, edit out)
-      remaining = @after(checkpoint)
-    }
-  })
+  spec var at = 0
+  var start = @oldest
+  while @after(start) is some(next) and next.move <= since {
+    spec left = @kept.size - at
+
+    invariant 0 <= at < @kept.size
+      and start == @kept[at].header
+      and (at == 0 or start.move <= since)
+    decreases left
+
+    start = next
+    spec at += 1
+  }
+
+  prove at == @start_for(since) and at == @index_of(start)
+  reports.framed(start.move, (edit out) => @put_stretches(start, edit out))
+}
+
+fn History.put_stretches(self, start: Checkpoint, edit out: List<u8>) {
+  spec index = @index_of(start)
+  spec excerpt = @excerpt(index)
+
+  proved require @is_kept(start)
+  claim never panics
+  claim terminates
+  claim out == old out + excerpt.stretches_from(0)
+
+  spec var at = index
+  var remaining: Checkpoint? = start
+  while remaining is some(checkpoint) {
+    spec left = @kept.size - at
+
+    invariant index <= at <= @kept.size and remaining == @kept.get(at)?.header
+    invariant out + excerpt.stretches_from(at - index) == old out + excerpt.stretches_from(0)
+    decreases left
+
+    prove @index_of(checkpoint) == at and excerpt.stretch(at - index) == @stretch(at)
+    @put_stretch(checkpoint, edit out)
+    remaining = @after(checkpoint)
+    spec at += 1
+  }
 }
 
 fn History.put_stretch(self, start: Checkpoint, edit out: List<u8>) {
+  spec index = @index_of(start)
+
+  proved require @is_kept(start)
+  claim never panics
+  claim terminates
+  claim out == old out + @stretch(index).bytes()
+
   leb128.put(edit out, u64(start.state_size))
+  prove @pool.chain_of(start.first) == @kept[index].chain
   @pool.copy_to(start.first, header_size, start.state_size, edit out)
+  prove out == old out + leb128.encoding(start.state_size) + @stretch(index).state
 
   end = @after(start)?.log else @log_end
+  spec end_move = @kept.get(index + 1)?.header.move else @last_move
+  proof moves.split_turns(@played, start.move + 1, end_move + 1)
+  prove @pool.chains[0].bytes[end.offset..] == moves.turns_bytes(@played[end_move + 1..])
+  prove @pool.chains[0].bytes[start.log.offset..end.offset]
+    == moves.turns_bytes(@stretch(index).turns)
+
   moves_size = end.offset - start.log.offset
   leb128.put(edit out, u64(moves_size))
+  prove @pool.chain_of(start.log.chunk) == 0
   @pool.copy_to(start.log.chunk, start.log.offset, moves_size, edit out)
 }
 
@@ -271,7 +322,7 @@ fn History.drop_oldest_stretch(edit self) {
 }
 
 fn History.after(self, checkpoint: Checkpoint) -> Checkpoint? {
-  proved require any kept in @kept { kept.header == checkpoint }
+  proved require @is_kept(checkpoint)
   claim never panics
   claim every at, kept in @kept {
     if kept.header == checkpoint { result == @kept.get(at + 1)?.header }
@@ -279,7 +330,7 @@ fn History.after(self, checkpoint: Checkpoint) -> Checkpoint? {
 
   if checkpoint.first == @newest.first { return none }
 
-  spec at = @kept.find_where(kept => kept.header == checkpoint) else 0
+  spec at = @index_of(checkpoint)
   prove at + 1 < @kept.size and @pool.after(checkpoint.last) == @kept[at + 1].header.first
   prove @pool.chain_of(@kept[at + 1].header.first) == @kept[at + 1].chain
   prove @kept[at + 1].header.has_header(@pool.chains[@kept[at + 1].chain].bytes[..header_size])
@@ -357,6 +408,39 @@ fn read_header(pool: Pool, first: Chunk) -> Checkpoint {
 }
 
 // ## What the claims say
+
+// The moves whose checkpoints are kept.
+pub spec fn History.kept_moves(self) -> List<Int> { @kept.map(kept => Int(kept.header.move)) }
+
+// The position of the checkpoint that a report starts at.
+pub spec fn History.start_for(self, since: Int) -> Int {
+  claim 0 <= result < @kept.size
+
+  @kept.find_last_where(kept => kept.header.move <= since) else 0
+}
+
+internal spec fn History.excerpt(self, start: Int) -> Excerpt {
+  require 0 <= start < @kept.size
+  claim result.is_valid()
+
+  Excerpt { played: @played, starts: @kept_moves()[start..], last_move: @last_move }
+}
+
+spec fn History.is_kept(self, checkpoint: Checkpoint) -> Bool {
+  any kept in @kept { kept.header == checkpoint }
+}
+
+spec fn History.index_of(self, checkpoint: Checkpoint) -> Int {
+  @kept.find_where(kept => kept.header == checkpoint) else 0
+}
+
+spec fn History.stretch(self, index: Int) -> Stretch {
+  require 0 <= index < @kept.size
+
+  start = @kept[index].header.move
+  end = @kept.get(index + 1)?.header.move else @last_move
+  Stretch { state: @played[start].state, turns: @played[start + 1..end + 1] }
+}
 
 // Only older checkpoints and moves can have gone.
 spec fn History.has_same_end(self, before: History) -> Bool {

@@ -224,3 +224,11 @@ internal proof fn one_more_turn(turns: [Turn], start: Int, turn: Turn) {
 
   prove (turns + [turn])[start..] == turns[start..] + [turn]
 }
+
+internal proof fn split_turns(turns: [Turn], start: Int, middle: Int) {
+  require 0 <= start <= middle <= turns.size
+  claim turns_bytes(turns[start..])
+    == turns_bytes(turns[start..middle]) + turns_bytes(turns[middle..])
+
+  prove turns[start..] == turns[start..middle] + turns[middle..]
+}

@@ -3,6 +3,7 @@
 import ./chunks
 import ./history { History }
 import ./moves { NewMove, Turn }
+import ./reports { Report }
 import ./thinning { ReplayPercent }
 
 // A number of bytes. The upper limit lets chunks be numbered in 32 bits.
@@ -114,7 +115,23 @@ pub fn Recorder.last_move(self) -> Size { @history.last_move }
 
 // Returns the history as bytes for `Report.read`, which are always fewer than the budget. For a
 // smaller report, `since` leaves out whatever isn't needed to reach that move and the later ones.
-pub fn Recorder.report(self, since: Int = 0) -> List<u8> { @history.report(since) }
+pub fn Recorder.report(self, since: Int = 0) -> List<u8> {
+  spec report = Report.read(result)
+
+  claim never panics
+  claim terminates
+
+  // It can be read, and each state, input and draw in it is the one that was played.
+  claim report.is_true_to(@played)
+
+  // It has every move from `since` on that the recorder still has, and each checkpoint among them.
+  claim @first_move() <= report.first_move() <= max(since, @first_move())
+  claim report.last_move() == @last_move()
+  claim report.checkpoints.map(kept => Int(kept.move))
+    == @history.kept_moves()[@history.start_for(since)..]
+
+  @history.report(since)
+}
 
 // Large moves bring a checkpoint forward, to be taken while there's still room for it.
 fn is_checkpoint_due(kept: History, interval: Interval, pinned: Size) -> Bool {

@@ -1,5 +1,3 @@
-import ./reports { Report }
-
 fn zeros(size: Size) -> List<u8> { List.filled(size, u8(0)) }
 
 fn Recorder.checkpoint_moves(self) -> List<Int> {
