@@ -24,7 +24,7 @@ spec data Kept { header: Checkpoint, chain: Int }
 
 pub type History {
   pool: Pool,
-  replay_percent: ReplayPercent,
+  pub readonly replay_percent: ReplayPercent,
   oldest: Checkpoint,
   newest: Checkpoint,
   log_end: Place,
@@ -33,6 +33,9 @@ pub type History {
   // Every move up to the last, starting with move 0.
   pub readonly played: ProofOnly<List<Turn>>,
   kept: ProofOnly<List<Kept>>,
+
+  // The most moves that have passed between taking one checkpoint and taking the next.
+  pub readonly longest_wait: ProofOnly<Size>,
 }
   // The history begins with a checkpoint, and its checkpoints are in order.
   claim @kept.size > 0 and @kept[0].header == @oldest and @kept[@kept.size - 1].header == @newest
@@ -45,6 +48,12 @@ pub type History {
   // The log has every move after each checkpoint.
   claim @pool.chains.size > 0 and @pool.chains[0].ends_at(@log_end)
   claim every kept in @kept { kept.header.is_followed_in(@pool.chains[0], @played) }
+
+  // Thinning only widens a gap if that leaves it short for its age.
+  claim every at in 1..@kept.size {
+    (start, end) = (@kept[at - 1].header.move, @kept[at].header.move)
+    end - start <= @longest_wait or (end - start) * 100 <= (@last_move - end) * @replay_percent
+  }
 
   // Every chunk that they don't need is free.
   claim @pool.chains[0].freed == @oldest.log.offset / chunks.chunk_size
@@ -61,6 +70,7 @@ pub fn History.new(capacity: u32, replay_percent: ReplayPercent, state: [u8]) ->
   claim result.played == [Turn { input: [], draws: [], state }]
   claim result.capacity() == capacity and result.last_move == 0 and result.bytes_logged() == 0
   claim result.pinned_with(0) == chunks_to_start(state.size)
+  claim result.replay_percent == replay_percent and result.longest_wait == 0
 
   var pool = Pool.new(capacity)
   log_end = pool.start_chain()
@@ -74,6 +84,7 @@ pub fn History.new(capacity: u32, replay_percent: ReplayPercent, state: [u8]) ->
     last_move: 0,
     played: proof_only([Turn { input: [], draws: [], state }]),
     kept: proof_only([Kept { header: only, chain: 1 }]),
+    longest_wait: proof_only(0),
   }
 }
 
@@ -84,7 +95,7 @@ pub fn History.restart(edit self, move: Size, state: [u8], played: ProofOnly<Lis
   claim never panics
   claim terminates
   claim @played == played and @last_move == move and @first_move() == move
-  claim @capacity() == (old self).capacity() and @log_end == old @log_end
+  claim @has_same_limits(old self) and @log_end == old @log_end
 
   while @oldest != @newest {
     invariant @has_same_end(old self)
@@ -131,7 +142,7 @@ pub fn History.add_move(edit self, move: NewMove, turn: ProofOnly<Turn>) {
   claim never panics
   claim terminates
   claim @played == old @played + [turn] and @last_move == old @last_move + 1
-  claim @newest == old @newest and @capacity() == (old self).capacity()
+  claim @newest == old @newest and @has_same_limits(old self) and @longest_wait == old @longest_wait
   claim @log_end.offset == old @log_end.offset + turn.bytes().size
 
   @make_room(@log_end.growth(move.encoded_size()))
@@ -159,12 +170,15 @@ pub fn History.add_checkpoint(edit self, state: [u8]) {
   claim never panics
   claim terminates
   claim @played == old @played and @last_move == old @last_move and @log_end == old @log_end
-  claim @newest_checkpoint() == @last_move and @capacity() == (old self).capacity()
+  claim @newest_checkpoint() == @last_move and @has_same_limits(old self)
+  claim @kept_moves().has((old self).newest_checkpoint())
+  claim @longest_wait == max(old @longest_wait, @last_move - (old self).newest_checkpoint())
   claim @pinned_with(0) == chunks_to_start(state.size)
 
   @make_room(checkpoint_chunks(state.size))
   added = write_checkpoint(edit @pool, @last_move, @log_end, state)
   @pool.link(@newest.last, added.first)
+  @longest_wait = proof_only(max(@longest_wait, Size(@last_move - @newest.move)))
   @newest = added
   @kept = proof_only(@kept + [Kept { header: added, chain: @pool.chains.size - 1 }])
 }
@@ -410,7 +424,11 @@ fn read_header(pool: Pool, first: Chunk) -> Checkpoint {
 // ## What the claims say
 
 // The moves whose checkpoints are kept.
-pub spec fn History.kept_moves(self) -> List<Int> { @kept.map(kept => Int(kept.header.move)) }
+pub spec fn History.kept_moves(self) -> List<Int> {
+  claim result.size == @kept.size and result[result.size - 1] == @newest_checkpoint()
+
+  @kept.map(kept => Int(kept.header.move))
+}
 
 // The position of the checkpoint that a report starts at.
 pub spec fn History.start_for(self, since: Int) -> Int {
@@ -448,8 +466,12 @@ spec fn History.has_same_end(self, before: History) -> Bool {
     and @log_end == before.log_end
     and @last_move == before.last_move
     and @played == before.played
-    and @capacity() == before.capacity()
-    and @replay_percent == before.replay_percent
+    and @longest_wait == before.longest_wait
+    and @has_same_limits(before)
+}
+
+pub spec fn History.has_same_limits(self, before: History) -> Bool {
+  @capacity() == before.capacity() and @replay_percent == before.replay_percent
 }
 
 spec fn Kept.chunks(self) -> Int { (header_size + @header.state_size) / chunks.chunk_size + 1 }

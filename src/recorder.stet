@@ -39,12 +39,20 @@ pub type Recorder {
     @history.last_move == @moves_played and 2 * @history.pinned_with(0) <= @history.capacity()
   }
 
+  // So no checkpoint is late.
+  claim if are_small(@played, @budget) {
+    @history.longest_wait <= @checkpoint_every
+      and @moves_played - @history.newest_checkpoint() < @checkpoint_every
+  }
+
 // Allocates the whole budget, and takes `state` as the checkpoint of move 0.
 pub fn Recorder.new(budget: Budget, state: [u8], options: Options = Options {}) -> Recorder
     fails NoRoom {
   claim if succeeds { result.moves_played == 0 and result.last_move() == 0 }
   claim if succeeds {
-    result.played == [Turn { input: [], draws: [], state }] and result.budget == budget
+    result.played == [Turn { input: [], draws: [], state }]
+      and result.budget == budget
+      and result.options() == options
   }
 
   claim if are_small([Turn { input: [], draws: [], state }], budget) { succeeds }
@@ -74,7 +82,8 @@ pub fn Recorder.record(edit self, input: [u8], draws: [u64], state: [u8]) fails 
     moves.turns_bytes(old @played + [Turn { input, draws, state }]).size > Size.largest()
   }
 
-  claim @played == old @played + [Turn { input, draws, state }] and @budget == old @budget
+  claim @played == old @played + [Turn { input, draws, state }]
+  claim @budget == old @budget and @options() == (old self).options()
   claim if are_small(@played, @budget) { succeeds }
   claim @moves_played == old @moves_played + 1
   claim if succeeds { @last_move() == @moves_played } else { identical(@history, old @history) }
@@ -82,6 +91,11 @@ pub fn Recorder.record(edit self, input: [u8], draws: [u64], state: [u8]) fails 
   // No history reaches back over a move that was refused.
   claim if succeeds and (old self).last_move() < old @moves_played {
     @first_move() == @moves_played
+  }
+
+  // Unless a new history starts, the newest checkpoint outlasts the call, even if it takes another.
+  claim if (old self).last_move() == old @moves_played {
+    @history.kept_moves().has((old @history).newest_checkpoint())
   }
 
   has_missed_a_move = @last_move() < @moves_played
@@ -130,6 +144,16 @@ pub fn Recorder.report(self, since: Int = 0) -> List<u8> {
   claim report.checkpoints.map(kept => Int(kept.move))
     == @history.kept_moves()[@history.start_for(since)..]
 
+  // A seek replays less than one interval, or else no more than its share of the move's age.
+  claim if are_small(@played, @budget) { seeks_quickly(report, @options()) }
+
+  spec excerpt = @history.excerpt(@history.start_for(since))
+  prove every read: Report {
+    if read.holds(excerpt) and are_small(@played, @budget) { seeks_quickly(read, @options()) }
+  } by {
+    short_gaps_make_seeks_quick(read, @options())
+  }
+
   @history.report(since)
 }
 
@@ -147,9 +171,36 @@ fn counters_are_full() -> never {
   panic("the recorder has been given over 2^56 bytes of moves")
 }
 
+pub spec fn Recorder.options(self) -> Options {
+  Options { checkpoint_every: @checkpoint_every, replay_percent: @history.replay_percent }
+}
+
+spec fn seeks_quickly(report: Report, options: Options) -> Bool {
+  every move in report.first_move()..=report.last_move() {
+    report.checkpoint_for(move) is some(start)
+      and (move - start.move < options.checkpoint_every
+        or (move - start.move) * 100 <= (report.last_move() - move) * options.replay_percent)
+  }
+}
+
 // Whether the budget is at least 2 KiB, and no move or state takes over a fifth of it.
 pub spec fn are_small(played: [Turn], budget: Int) -> Bool {
   budget >= 2048 and every turn in played {
     turn.bytes().size <= budget / 5 and turn.state.size <= budget / 5
   }
+}
+
+spec fn has_short_gaps(report: Report, options: Options) -> Bool {
+  report.last_move() - report.checkpoints[report.checkpoints.size - 1].move
+      < options.checkpoint_every
+    and every at in 1..report.checkpoints.size {
+      (start, end) = (report.checkpoints[at - 1].move, report.checkpoints[at].move)
+      end - start <= options.checkpoint_every
+        or (end - start) * 100 <= (report.last_move() - end) * options.replay_percent
+    }
+}
+
+proof fn short_gaps_make_seeks_quick(report: Report, options: Options) {
+  require has_short_gaps(report, options)
+  claim seeks_quickly(report, options)
 }
