@@ -189,6 +189,7 @@ pub fn History.report(self, since: Int) -> List<u8> {
   claim never panics
   claim terminates
   claim result == @excerpt(@start_for(since)).bytes()
+  claim result.size < @capacity() * chunks.chunk_size
 
   spec var at = 0
   var start = @oldest
@@ -205,6 +206,7 @@ pub fn History.report(self, since: Int) -> List<u8> {
   }
 
   prove at == @start_for(since) and at == @index_of(start)
+  proof moves.varint_is_short(start.move)
   reports.framed(start.move, (edit out) => @put_stretches(start, edit out))
 }
 
@@ -217,6 +219,10 @@ fn History.put_stretches(self, start: Checkpoint, edit out: List<u8>) {
   claim terminates
   claim out == old out + excerpt.stretches_from(0)
 
+  // A stretch's two varints take at most 18 bytes, which is 19 fewer than a checkpoint's chunks
+  // have beside its state. The report's frame fits in what one stretch saves.
+  claim out.size - old out.size <= @capacity() * chunks.chunk_size - 19
+
   spec var at = index
   var remaining: Checkpoint? = start
   while remaining is some(checkpoint) {
@@ -224,6 +230,10 @@ fn History.put_stretches(self, start: Checkpoint, edit out: List<u8>) {
 
     invariant index <= at <= @kept.size and remaining == @kept.get(at)?.header
     invariant out + excerpt.stretches_from(at - index) == old out + excerpt.stretches_from(0)
+    invariant out.size - old out.size + (at - index) * 19
+      <= @kept[index..at].sum(kept => kept.chunks()) * chunks.chunk_size
+        + (remaining?.log else @log_end).offset
+        - start.log.offset
     decreases left
 
     prove @index_of(checkpoint) == at and excerpt.stretch(at - index) == @stretch(at)
@@ -240,6 +250,8 @@ fn History.put_stretch(self, start: Checkpoint, edit out: List<u8>) {
   claim never panics
   claim terminates
   claim out == old out + @stretch(index).bytes()
+  claim out.size - old out.size
+    <= 18 + start.state_size + (@after(start)?.log else @log_end).offset - start.log.offset
 
   leb128.put(edit out, u64(start.state_size))
   prove @pool.chain_of(start.first) == @kept[index].chain
@@ -254,6 +266,8 @@ fn History.put_stretch(self, start: Checkpoint, edit out: List<u8>) {
     == moves.turns_bytes(@stretch(index).turns)
 
   moves_size = end.offset - start.log.offset
+  proof moves.varint_is_short(start.state_size)
+  proof moves.varint_is_short(moves_size)
   leb128.put(edit out, u64(moves_size))
   prove @pool.chain_of(start.log.chunk) == 0
   @pool.copy_to(start.log.chunk, start.log.offset, moves_size, edit out)

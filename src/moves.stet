@@ -232,3 +232,9 @@ internal proof fn split_turns(turns: [Turn], start: Int, middle: Int) {
 
   prove turns[start..] == turns[start..middle] + turns[middle..]
 }
+
+internal proof fn varint_is_short(number: Size) {
+  claim leb128.encoding(number).size <= 9
+
+  prove varint_size(u64(number)) <= 9
+}

@@ -134,6 +134,7 @@ pub fn Recorder.report(self, since: Int = 0) -> List<u8> {
 
   claim never panics
   claim terminates
+  claim result.size < @budget
 
   // It can be read, and each state, input and draw in it is the one that was played.
   claim report.is_true_to(@played)
