@@ -1,4 +1,7 @@
 // Reruns a report's moves on a game, and checks each one against what was recorded.
+//
+// This module has no `proved require`. Each importer would have to prove one again for its own
+// game, which can't be done if that game's `save` has an effect, such as logging.
 
 import leb128
 import ./moves { Move }
@@ -41,15 +44,45 @@ NotRetained is Shown {
 
 // The recorded random numbers of one move, which stand in for the game's generator. Running out is
 // a failure, since a game that draws until it likes the number could spin on a made-up one.
-pub type Draws { encoded: [u8], at: Int = 0 }
+pub type Draws { encoded: [u8], at: Int = 0 } where 0 <= at <= encoded.size
 
 pub fn Draws.next(edit self) -> u64 fails Difference {
+  // The game gets just the numbers that were recorded, in order.
+  claim every drawn: List<u64> {
+    if (old self).rest() == moves.draws_bytes(drawn) {
+      if drawn.is_empty() {
+        fails :extra_draw
+      } else {
+        succeeds and result == drawn[0] and @rest() == moves.draws_bytes(drawn[1..])
+      }
+    }
+  }
+
+  prove every drawn: List<u64> {
+    if @rest() == moves.draws_bytes(drawn) and not drawn.is_empty() {
+      @rest() == leb128.encoding(Int(drawn[0])) + moves.draws_bytes(drawn[1..])
+        and leb128.end(@rest(), 0) == leb128.encoding(Int(drawn[0])).size
+        and leb128.first(@rest()) == drawn[0]
+    }
+  } by {
+    leb128.reads_back(@rest(), drawn[0])
+  }
+
   leb128.read(@encoded, edit @at) else fail :extra_draw
 }
 
 // Returns the next draw, which has to be less than `limit`.
 pub fn Draws.below(edit self, limit: Int) -> Int fails Difference {
   claim if succeeds { 0 <= result < limit }
+  claim every drawn: List<u64> {
+    if (old self).rest() == moves.draws_bytes(drawn) and not drawn.is_empty() {
+      if drawn[0] >= limit {
+        fails :draw_out_of_range
+      } else {
+        succeeds and result == drawn[0] and @rest() == moves.draws_bytes(drawn[1..])
+      }
+    }
+  }
 
   draw = @next()
   if draw >= limit { fail :draw_out_of_range }
@@ -65,11 +98,15 @@ pub type Replayer<G: Game> {
 
   // Scratch space for the game's saved state.
   saved: List<u8>,
+
+  // All that the game has been asked to do, and what it did.
+  loads: ProofOnly<List<Load>>,
+  steps: ProofOnly<List<Step>>,
 }
 
 // The game may be in any state, since the first seek loads a checkpoint into it.
 pub fn Replayer.new(take report: Report, take game: G) -> Replayer<G> {
-  Replayer { report, game, position: none, saved: [] }
+  Replayer { report, game, position: none, saved: [], loads: proof_only([]), steps: proof_only([]) }
 }
 
 // Puts the game in its state after this move. It starts from the nearest checkpoint, or from where
@@ -78,6 +115,13 @@ pub fn Replayer.seek(edit self, move: Int) fails NotRetained | Divergence {
   claim (fails NotRetained) == (not @report.first_move() <= move <= @report.last_move())
   claim if succeeds { @position == move }
   claim if fails Divergence { @position is none }
+  claim identical(@report, old @report)
+  claim if fails NotRetained(_) { identical(self, old self) }
+
+  // The game is only given the moves since the nearest checkpoint, and the first that differs stops
+  // it.
+  claim if succeeds { @has_sought(old self, move, none) }
+  claim if fails Divergence(found) { @has_sought(old self, move, found) }
 
   checkpoint = @report.checkpoint_for(move) else fail NotRetained { move }
   if @position is some(here) and checkpoint.move <= here <= move {
@@ -90,6 +134,9 @@ pub fn Replayer.seek(edit self, move: Int) fails NotRetained | Divergence {
 // Reruns every move from the first checkpoint, and returns the first that differs, if any does. It
 // loads no later checkpoint, since that would hide a difference before it.
 pub fn Replayer.first_divergence(edit self) -> Divergence? {
+  claim identical(@report, old @report)
+  claim @has_rerun_from_checkpoint(old self, @report.checkpoints[0], @report.last_move(), result)
+
   @run_from_checkpoint(@report.checkpoints[0], @report.last_move()) catch divergence {
     return divergence
   }
@@ -99,6 +146,16 @@ pub fn Replayer.first_divergence(edit self) -> Divergence? {
 
 fn Replayer.run_from_checkpoint(edit self, start: reports.Checkpoint, target: Size)
     fails Divergence {
+  require @report.first_move() <= start.move <= target <= @report.last_move()
+  claim identical(@report, old @report)
+  claim if succeeds {
+    @has_rerun_from_checkpoint(old self, start, target, none) and @position == target
+  }
+
+  claim if fails Divergence(found) {
+    @has_rerun_from_checkpoint(old self, start, target, found) and @position is none
+  }
+
   @position = none
   @load(start.state) catch difference { fail Divergence { move: start.move, difference } }
   @run(start.move, target)
@@ -106,8 +163,22 @@ fn Replayer.run_from_checkpoint(edit self, start: reports.Checkpoint, target: Si
 
 // Takes the game from its state after the move `start` to its state after `target`.
 fn Replayer.run(edit self, start: Size, target: Size) fails Divergence {
+  require @report.first_move() <= start <= target <= @report.last_move()
+  claim identical(@report, old @report) and @loads == old @loads
+  claim if succeeds {
+    @has_rerun(old @steps, start, saved_by(old @game), target, none) and @position == target
+  }
+
+  claim if fails Divergence(found) {
+    @has_rerun(old @steps, start, saved_by(old @game), target, found) and @position is none
+  }
+
   @position = none
-  for number in start + 1..=target {
+  for reached in start..target {
+    invariant identical(@report, old @report) and @loads == old @loads and @position is none
+    invariant @has_rerun(old @steps, start, saved_by(old @game), reached, none)
+
+    number = Size(reached + 1)
     move = @report.move(number) else panic("a report has every move between its first and last")
     @play(move) catch difference { fail Divergence { move: number, difference } }
   }
@@ -116,20 +187,129 @@ fn Replayer.run(edit self, start: Size, target: Size) fails Divergence {
 }
 
 fn Replayer.load(edit self, state: [u8]) fails Difference {
-  if not @game.load(state) { fail :unreadable_checkpoint }
+  is_accepted = @game.load(state)
+  @loads = proof_only(@loads + [Load { state, is_accepted, after: saved_by(@game) }])
+
+  if not is_accepted { fail :unreadable_checkpoint }
   @save()
   if @saved != state { fail :altered_checkpoint }
 }
 
 fn Replayer.play(edit self, move: Move) fails Difference {
   var draws = Draws { encoded: move.encoded_draws }
-  @game.replay(move.input, edit draws)
+  spec before = saved_by(@game)
+  var failure: Difference? = none
+  @game.replay(move.input, edit draws) catch difference { failure = difference }
+  @steps = proof_only(
+    @steps + [
+      Step {
+        before,
+        input: move.input,
+        draws: move.encoded_draws,
+        failure,
+        unused: draws.rest(),
+        after: saved_by(@game),
+      },
+    ]
+  )
+
+  if failure is some(difference) { fail difference }
   if draws.at < draws.encoded.size { fail :unused_draw }
   @save()
   if moves.fingerprint_of(@saved) != move.fingerprint { fail :different_state }
 }
 
 fn Replayer.save(edit self) {
+  claim @saved == saved_by(@game)
+
   @saved.clear()
   @game.save(edit @saved)
+}
+
+// ## What the claims say
+
+// The bytes of the game's state.
+pub spec fn saved_by<G: Game>(game: G) -> List<u8> {
+  var out = List<u8>()
+  game.save(edit out)
+  out
+}
+
+// The bytes of the draws that haven't been taken.
+pub spec fn Draws.rest(self) -> List<u8> { @encoded[@at..] }
+
+// One call of the game's `load`, and the state that it left.
+spec data Load { state: List<u8>, is_accepted: Bool, after: List<u8> }
+
+// One call of the game's `replay`, and its state on each side.
+spec data Step {
+  before: List<u8>,
+  input: List<u8>,
+  draws: List<u8>,
+  failure: Difference?,
+  unused: List<u8>,
+  after: List<u8>,
+}
+
+spec fn Load.difference(self) -> Difference? {
+  if not @is_accepted { return :unreadable_checkpoint }
+  if @after != @state { :altered_checkpoint } else { none }
+}
+
+spec fn Step.difference_from(self, move: Move) -> Difference? {
+  if @failure is not none { return @failure }
+  if not @unused.is_empty() { return :unused_draw }
+  if moves.fingerprint(@after) != move.fingerprint { :different_state } else { none }
+}
+
+spec fn Replayer.has_sought(self, before: Replayer<G>, target: Int, found: Divergence?) -> Bool {
+  start = @report.checkpoint_for(target) else return false
+  if before.position is some(here) and start.move <= here <= target {
+    @loads == before.loads and @has_rerun(before.steps, here, saved_by(before.game), target, found)
+  } else {
+    @has_rerun_from_checkpoint(before, start, target, found)
+  }
+}
+
+// The game loaded the checkpoint, and unless that went wrong, it reran the moves from there.
+spec fn Replayer.has_rerun_from_checkpoint(
+  self,
+  before: Replayer<G>,
+  start: reports.Checkpoint,
+  target: Int,
+  found: Divergence?,
+) -> Bool {
+  load = @loads.last() else return false
+  @loads == before.loads + [load] and load.state == start.state and match load.difference() {
+    some(difference) =>
+      found == Divergence { move: start.move, difference } and @steps == before.steps
+    none => @has_rerun(before.steps, start.move, start.state, target, found)
+  }
+}
+
+// Since the `earlier` steps, the game has been given each move after `start`, once and in order,
+// until it reached `target` or a move differed. That move, and no other, is what was `found`.
+spec fn Replayer.has_rerun(
+  self,
+  earlier: [Step],
+  start: Int,
+  state: [u8],
+  target: Int,
+  found: Divergence?,
+) -> Bool {
+  end = if found is some(divergence) { Int(divergence.move) } else { target }
+  earlier.is_prefix_of(@steps)
+    and 0 <= start
+    and end == start + @steps.size - earlier.size
+    and end <= min(target, @report.last_move())
+    and (found is none or start < end)
+    and saved_by(@game) == (if start == end { state } else { @steps[@steps.size - 1].after })
+    and every at in earlier.size..@steps.size {
+      (step, number) = (@steps[at], start + 1 + at - earlier.size)
+      @report.move(number) is some(move)
+        and step.input == move.input
+        and step.draws == move.encoded_draws
+        and step.before == (if at == earlier.size { state } else { @steps[at - 1].after })
+        and step.difference_from(move) == if number == end { found?.difference } else { none }
+    }
 }
