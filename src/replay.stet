@@ -4,7 +4,7 @@
 // game, which can't be done if that game's `save` has an effect, such as logging.
 
 import leb128
-import ./moves { Move }
+import ./moves { Move, Turn }
 import ./reports { Report }
 
 pub trait Game: Owned {
@@ -103,9 +103,17 @@ pub type Replayer<G: Game> {
   loads: ProofOnly<List<Load>>,
   steps: ProofOnly<List<Step>>,
 }
+  // A deterministic game is in exactly the state that the player's was in.
+  claim every play: Play {
+    if @position is some(here) and @is_faithful_to(play.turns) {
+      play.turns.get(here) is some(turn) and saved_by(@game) == turn.state
+    }
+  }
 
 // The game may be in any state, since the first seek loads a checkpoint into it.
 pub fn Replayer.new(take report: Report, take game: G) -> Replayer<G> {
+  claim identical(result.report, report) and result.position is none
+
   Replayer { report, game, position: none, saved: [], loads: proof_only([]), steps: proof_only([]) }
 }
 
@@ -118,10 +126,16 @@ pub fn Replayer.seek(edit self, move: Int) fails NotRetained | Divergence {
   claim identical(@report, old @report)
   claim if fails NotRetained(_) { identical(self, old self) }
 
-  // The game is only given the moves since the nearest checkpoint, and the first that differs stops
-  // it.
+  // The game only replays moves since the nearest checkpoint, and stops at the first that differs.
   claim if succeeds { @has_sought(old self, move, none) }
   claim if fails Divergence(found) { @has_sought(old self, move, found) }
+
+  // A deterministic game reaches any move in the report, in exactly the state that it had then.
+  claim every play: Play {
+    if @is_faithful_to(play.turns) and @report.first_move() <= move <= @report.last_move() {
+      succeeds and saved_by(@game) == play.turns[move].state
+    }
+  }
 
   checkpoint = @report.checkpoint_for(move) else fail NotRetained { move }
   if @position is some(here) and checkpoint.move <= here <= move {
@@ -129,6 +143,8 @@ pub fn Replayer.seek(edit self, move: Int) fails NotRetained | Divergence {
   } else {
     @run_from_checkpoint(checkpoint, move)
   }
+
+  @position = move
 }
 
 // Reruns every move from the first checkpoint, and returns the first that differs, if any does. It
@@ -137,23 +153,29 @@ pub fn Replayer.first_divergence(edit self) -> Divergence? {
   claim identical(@report, old @report)
   claim @has_rerun_from_checkpoint(old self, @report.checkpoints[0], @report.last_move(), result)
 
+  // A deterministic game is never blamed.
+  claim every play: Play {
+    if @is_faithful_to(play.turns) { result is none }
+  }
+
   @run_from_checkpoint(@report.checkpoints[0], @report.last_move()) catch divergence {
     return divergence
   }
 
+  @position = @report.last_move()
   none
 }
 
 fn Replayer.run_from_checkpoint(edit self, start: reports.Checkpoint, target: Size)
     fails Divergence {
   require @report.first_move() <= start.move <= target <= @report.last_move()
-  claim identical(@report, old @report)
-  claim if succeeds {
-    @has_rerun_from_checkpoint(old self, start, target, none) and @position == target
-  }
-
-  claim if fails Divergence(found) {
-    @has_rerun_from_checkpoint(old self, start, target, found) and @position is none
+  claim identical(@report, old @report) and @position is none
+  claim if succeeds { @has_rerun_from_checkpoint(old self, start, target, none) }
+  claim if fails Divergence(found) { @has_rerun_from_checkpoint(old self, start, target, found) }
+  claim every play: Play {
+    if @is_faithful_to(play.turns) and start.state == play.turns[start.move].state {
+      succeeds and saved_by(@game) == play.turns[target].state
+    }
   }
 
   @position = none
@@ -163,30 +185,37 @@ fn Replayer.run_from_checkpoint(edit self, start: reports.Checkpoint, target: Si
 
 // Takes the game from its state after the move `start` to its state after `target`.
 fn Replayer.run(edit self, start: Size, target: Size) fails Divergence {
-  require @report.first_move() <= start <= target <= @report.last_move()
-  claim identical(@report, old @report) and @loads == old @loads
-  claim if succeeds {
-    @has_rerun(old @steps, start, saved_by(old @game), target, none) and @position == target
-  }
+  spec state = saved_by(old @game)
 
-  claim if fails Divergence(found) {
-    @has_rerun(old @steps, start, saved_by(old @game), target, found) and @position is none
+  require @report.first_move() <= start <= target <= @report.last_move()
+  claim identical(@report, old @report) and @loads == old @loads and @position is none
+  claim if succeeds { @has_rerun(old @steps, start, state, target, none) }
+  claim if fails Divergence(found) { @has_rerun(old @steps, start, state, target, found) }
+  claim every play: Play {
+    if @is_faithful_to(play.turns) and state == play.turns[start].state {
+      succeeds and saved_by(@game) == play.turns[target].state
+    }
   }
 
   @position = none
   for reached in start..target {
     invariant identical(@report, old @report) and @loads == old @loads and @position is none
-    invariant @has_rerun(old @steps, start, saved_by(old @game), reached, none)
+    invariant @has_rerun(old @steps, start, state, reached, none)
+    invariant every play: Play {
+      if @is_faithful_to(play.turns) and state == play.turns[start].state {
+        saved_by(@game) == play.turns[reached].state
+      }
+    }
 
     number = Size(reached + 1)
     move = @report.move(number) else panic("a report has every move between its first and last")
     @play(move) catch difference { fail Divergence { move: number, difference } }
   }
-
-  @position = target
 }
 
 fn Replayer.load(edit self, state: [u8]) fails Difference {
+  require @position is none
+
   is_accepted = @game.load(state)
   @loads = proof_only(@loads + [Load { state, is_accepted, after: saved_by(@game) }])
 
@@ -196,27 +225,35 @@ fn Replayer.load(edit self, state: [u8]) fails Difference {
 }
 
 fn Replayer.play(edit self, move: Move) fails Difference {
-  var draws = Draws { encoded: move.encoded_draws }
-  spec before = saved_by(@game)
-  var failure: Difference? = none
-  @game.replay(move.input, edit draws) catch difference { failure = difference }
-  @steps = proof_only(
-    @steps + [
-      Step {
-        before,
-        input: move.input,
-        draws: move.encoded_draws,
-        failure,
-        unused: draws.rest(),
-        after: saved_by(@game),
-      },
-    ]
-  )
+  require @position is none
 
-  if failure is some(difference) { fail difference }
+  var draws = Draws { encoded: move.encoded_draws }
+  if @replay(move.input, edit draws) is some(failure) { fail failure }
   if draws.at < draws.encoded.size { fail :unused_draw }
   @save()
   if moves.fingerprint_of(@saved) != move.fingerprint { fail :different_state }
+}
+
+// Has the game make a move, and returns its failure. This is where a Step is noted for the claims.
+fn Replayer.replay(edit self, input: [u8], edit draws: Draws) -> Difference? {
+  from constants
+  require @position is none
+
+  spec (before, given) = (saved_by(@game), draws.rest())
+  var failure: Difference? = none
+  @game.replay(input, edit draws) catch difference { failure = difference }
+
+  spec step = Step {
+    before,
+    input,
+    draws: given,
+    failure,
+    unused: draws.rest(),
+    after: saved_by(@game),
+  }
+
+  @steps = proof_only(@steps + [step])
+  failure
 }
 
 fn Replayer.save(edit self) {
@@ -233,6 +270,37 @@ pub spec fn saved_by<G: Game>(game: G) -> List<u8> {
   var out = List<u8>()
   game.save(edit out)
   out
+}
+
+// The moves of a recorded play, as in `Recorder.played`.
+pub spec data Play { turns: List<Turn> }
+
+pub spec fn Replayer.is_faithful_to(self, played: [Turn]) -> Bool {
+  @report.is_true_to(played) and @has_been_deterministic(played)
+}
+
+// Whether the game has done what the player's did, in all that it's been asked to do. It has loaded
+// any of the play's states unchanged. And given the state, input and draws of one of the play's
+// moves, it has used up those draws and come to that move's state.
+pub spec fn Replayer.has_been_deterministic(self, played: [Turn]) -> Bool {
+  @loads.all(load => load.agrees_with(played)) and @steps.all(step => step.agrees_with(played))
+}
+
+spec fn Load.agrees_with(self, played: [Turn]) -> Bool {
+  every turn in played {
+    if @state == turn.state { @is_accepted and @after == @state }
+  }
+}
+
+spec fn Step.agrees_with(self, played: [Turn]) -> Bool {
+  every number in 1..played.size {
+    turn = played[number]
+    if @before == played[number - 1].state
+        and @input == turn.input
+        and @draws == moves.draws_bytes(turn.draws) {
+      @failure is none and @unused.is_empty() and @after == turn.state
+    }
+  }
 }
 
 // The bytes of the draws that haven't been taken.
