@@ -1,7 +1,7 @@
-// The main rule, from end to end, through the calls that a user makes. This file is only here for
-// its proof. It has no `pub module` line, so the package's users can't import it.
+// Rules that span several calls, stated on the calls that a user makes. This file is only here for
+// its proofs. It has no `pub module` line, so the package's users can't import it.
 
-import ./retrace { Game, Recorder, Replayer, Report }
+import ./retrace { Draws, Game, Recorder, Replayer, Report }
 import ./src/replay
 
 // Whatever a recorder has been through, its report can be read. If the game is deterministic, then
@@ -34,4 +34,33 @@ pub fn seek_gives_the_exact_state<G: Game>(
     not replayer.has_been_deterministic(play.turns)
       or replay.saved_by(replayer.game) == play.turns[move].state
   )
+}
+
+// This game uses all that a replayer gives it, and can't panic or hang by itself.
+data Dial { angle: u8 = 0 }
+
+Dial is Game {
+  fn save(self, edit out: List<u8>) { out.push(@angle) }
+
+  fn load(edit self, state: [u8]) -> Bool {
+    @angle = state.first() else return false
+    true
+  }
+
+  fn replay(edit self, input: [u8], edit draws: Draws) {
+    for limit in input { @angle = @angle +% u8.wrap(draws.below(limit)) }
+  }
+}
+
+// Even a forged report can't crash or hang the package's own code.
+pub fn any_bytes_are_safe_to_replay(bytes: [u8], moves: [Int]) {
+  claim never panics
+  claim terminates
+
+  var replayer = Replayer.new(Report.read(bytes), Dial {})
+  _ = replayer.first_divergence()
+  for move in moves {
+    replayer.seek(move) catch _ {}
+    _ = replayer.report.move(move)?.draws()
+  }
 }

@@ -48,6 +48,8 @@ pub type Recorder {
 // Allocates the whole budget, and takes `state` as the checkpoint of move 0.
 pub fn Recorder.new(budget: Budget, state: [u8], options: Options = Options {}) -> Recorder
     fails NoRoom {
+  claim never panics
+  claim terminates
   claim if succeeds { result.moves_played == 0 and result.last_move() == 0 }
   claim if succeeds {
     result.played == [Turn { input: [], draws: [], state }]
