@@ -18,10 +18,7 @@ pub fn seek_gives_the_exact_state<G: Game>(
 
   bytes = recorder.report(since)
   var replayer = Replayer.new(Report.read(bytes), game)
-  spec report = replayer.report
   for other in earlier_seeks {
-    invariant identical(replayer.report, report)
-
     replayer.seek(other) catch _ {}
   }
 

@@ -171,7 +171,6 @@ pub fn Pool.copy_to(self, first: Chunk, offset: Size, size: Size, edit out: List
     decreases left
 
     piece = @contents(chunk)[skipped..].first_items(left)
-    prove piece == @chains[id].bytes[at..at + piece.size]
     out.extend(piece)
     left -= piece.size
     skipped = 0

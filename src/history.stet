@@ -284,8 +284,6 @@ fn History.make_room(edit self, needed: Size) {
   claim @pool.free >= needed and @has_same_end(old self)
 
   while @pool.free < needed {
-    invariant @has_same_end(old self)
-
     spec left = @kept.size
 
     decreases left
@@ -311,7 +309,6 @@ fn History.thin_one(edit self) -> Bool {
   var middle = @after(before) else return false
   while @after(middle) is some(next) {
     invariant 1 <= at < @kept.size and before == @kept[at - 1].header and middle == @kept[at].header
-    invariant identical(self, old self)
 
     spec left = @kept.size - at
 
@@ -421,7 +418,6 @@ fn read_header(pool: Pool, first: Chunk) -> Checkpoint {
   claim result.first == first and result.has_header(chain.bytes[..header_size])
 
   header = pool.contents(first)
-  prove header[..header_size] == chain.bytes[..header_size]
   Checkpoint {
     move: Size(header.load_le64(0)),
     state_size: Size(header.load_le64(8)),

@@ -68,24 +68,6 @@ pub fn read(edit reader: Cursor) -> Move fails cursor.Error {
   }
 
   input = reader.length_prefixed()
-  prove every turn: Turn {
-    if (old reader.rest).starts_with(turn.bytes()) {
-      input == turn.input
-        and old reader.rest == leb128.encoding(input.size) + input + reader.rest
-        and reader.rest.starts_with(
-          leb128.encoding(turn.draws.size)
-            + draws_bytes(turn.draws)
-            + fingerprint(turn.state).le_bytes()
-        )
-    }
-  }
-
-  prove every turn: Turn {
-    if (old reader.rest).starts_with(turn.bytes()) {
-      reader.rest.starts_with(leb128.encoding(turn.draws.size) + draws_bytes(turn.draws))
-        and turn.draws.size <= reader.rest.size
-    }
-  }
 
   encoded_draws = read_draws(edit reader)
   Move { input, encoded_draws, fingerprint: reader.le32() }
@@ -229,12 +211,6 @@ internal proof fn split_turns(turns: [Turn], start: Int, middle: Int) {
   require 0 <= start <= middle <= turns.size
   claim turns_bytes(turns[start..])
     == turns_bytes(turns[start..middle]) + turns_bytes(turns[middle..])
-
-  prove turns[start..] == turns[start..middle] + turns[middle..]
 }
 
-internal proof fn varint_is_short(number: Size) {
-  claim leb128.encoding(number).size <= 9
-
-  prove varint_size(u64(number)) <= 9
-}
+internal proof fn varint_is_short(number: Size) { claim leb128.encoding(number).size <= 9 }

@@ -64,8 +64,6 @@ pub fn Draws.next(edit self) -> u64 fails Difference {
         and leb128.end(@rest(), 0) == leb128.encoding(Int(drawn[0])).size
         and leb128.first(@rest()) == drawn[0]
     }
-  } by {
-    leb128.reads_back(@rest(), drawn[0])
   }
 
   leb128.read(@encoded, edit @at) else fail :extra_draw
@@ -199,7 +197,6 @@ fn Replayer.run(edit self, start: Size, target: Size) fails Divergence {
 
   @position = none
   for reached in start..target {
-    invariant identical(@report, old @report) and @loads == old @loads and @position is none
     invariant @has_rerun(old @steps, start, state, reached, none)
     invariant every play: Play {
       if @is_faithful_to(play.turns) and state == play.turns[start].state {

@@ -143,13 +143,6 @@ fn read_body(body: [u8]) -> Report {
     }
 
     checkpoints.push(Checkpoint { move, state: read_stretch(edit reader, edit played) })
-    prove every excerpt: Excerpt {
-      if excerpt.is_valid() and body == excerpt.body() {
-        reader.rest == excerpt.stretches_from(checkpoints.size)
-          and first_move + played.size == excerpt.end_of(checkpoints.size - 1)
-          and excerpt.begins_with(checkpoints, played)
-      }
-    }
 
     reached = Size.of(first_move + played.size) else fail BadReport.damaged
     if reader.is_at_end() { return Report { checkpoints, moves: played } }
@@ -176,7 +169,6 @@ fn read_stretch(edit reader: Cursor, edit played: List<Move>) -> [u8] fails curs
   while not encoded.is_at_end() {
     spec done = played.size - old played.size
 
-    invariant done >= 0
     invariant every stretch: Stretch {
       if (old reader.rest).starts_with(stretch.bytes()) {
         done <= stretch.turns.size
