@@ -50,10 +50,7 @@ pub type History {
   claim every kept in @kept { kept.header.is_followed_in(@pool.chains[0], @played) }
 
   // Thinning only widens a gap if that leaves it short for its age.
-  claim every at in 1..@kept.size {
-    (start, end) = (@kept[at - 1].header.move, @kept[at].header.move)
-    end - start <= @longest_wait or (end - start) * 100 <= (@last_move - end) * @replay_percent
-  }
+  claim have_short_gaps(@kept, @last_move, @longest_wait, @replay_percent)
 
   // Every chunk that they don't need is free.
   claim @pool.chains[0].freed == @oldest.log.offset / chunks.chunk_size
@@ -99,10 +96,7 @@ pub fn History.restart(edit self, move: Size, state: [u8], played: ProofOnly<Lis
 
   while @oldest != @newest {
     invariant @has_same_end(old self)
-
-    spec left = @kept.size
-
-    decreases left
+    decreases @last_move - @first_move()
 
     @drop_oldest_stretch()
   }
@@ -177,7 +171,14 @@ pub fn History.add_checkpoint(edit self, state: [u8]) {
 
   @make_room(checkpoint_chunks(state.size))
   added = write_checkpoint(edit @pool, @last_move, @log_end, state)
+  prove @pool.chain_of(@newest.last) == @kept[@kept.size - 1].chain
   @pool.link(@newest.last, added.first)
+
+  // The new checkpoint has no moves after it yet, and the others are as they were.
+  prove added.is_followed_in(@pool.chains[0], @played)
+  prove every kept in @kept { kept.is_stored(@pool.chains, @played) }
+  prove @kept[@kept.size - 1].header.move == (old self).newest_checkpoint()
+
   @longest_wait = proof_only(max(@longest_wait, Size(@last_move - @newest.move)))
   @newest = added
   @kept = proof_only(@kept + [Kept { header: added, chain: @pool.chains.size - 1 }])
@@ -194,12 +195,10 @@ pub fn History.report(self, since: Int) -> List<u8> {
   spec var at = 0
   var start = @oldest
   while @after(start) is some(next) and next.move <= since {
-    spec left = @kept.size - at
-
     invariant 0 <= at < @kept.size
       and start == @kept[at].header
       and (at == 0 or start.move <= since)
-    decreases left
+    decreases @last_move - start.move
 
     start = next
     spec at += 1
@@ -241,6 +240,10 @@ fn History.put_stretches(self, start: Checkpoint, edit out: List<u8>) {
     remaining = @after(checkpoint)
     spec at += 1
   }
+
+  // What was exported is no more than all that the pool holds.
+  prove @kept[index..].sum(kept => kept.chunks()) <= @kept.sum(kept => kept.chunks())
+  prove @log_end.offset - start.log.offset <= @pool.chains[0].held() * chunks.chunk_size
 }
 
 fn History.put_stretch(self, start: Checkpoint, edit out: List<u8>) {
@@ -275,18 +278,16 @@ fn History.put_stretch(self, start: Checkpoint, edit out: List<u8>) {
 
 // Thinning comes first, since it loses no play.
 fn History.make_room(edit self, needed: Size) {
+  proved require @pinned_with(0) + needed <= @capacity()
   claim before Checkpoint.release(released, _) { released.first != old @newest.first }
   claim @newest == old @newest
-
-  proved require @pinned_with(0) + needed <= @capacity()
   claim never panics
   claim terminates
   claim @pool.free >= needed and @has_same_end(old self)
+  claim if old @pool.free >= needed { identical(self, old self) }
 
   while @pool.free < needed {
-    spec left = @kept.size
-
-    decreases left
+    decreases needed - @pool.free
 
     if not @thin_one() { @drop_oldest_stretch() }
   }
@@ -302,23 +303,28 @@ fn History.thin_one(edit self) -> Bool {
   claim never panics
   claim terminates
   claim @has_same_end(old self)
-  claim if result { @kept.size < old @kept.size } else { identical(self, old self) }
+  claim if result { @pool.free > old @pool.free } else { identical(self, old self) }
 
   spec var at = 1
   var before = @oldest
   var middle = @after(before) else return false
   while @after(middle) is some(next) {
     invariant 1 <= at < @kept.size and before == @kept[at - 1].header and middle == @kept[at].header
-
-    spec left = @kept.size - at
-
-    decreases left
+    decreases @last_move - middle.move
 
     if thinning.may_thin(before.move, next.move, @last_move, @replay_percent) {
       prove @pool.chain_of(before.last) == @kept[at - 1].chain
       @pool.link(before.last, next.first)
       prove @pool.chain_of(middle.first) == @kept[at].chain
       middle.release(edit @pool)
+
+      // The other checkpoints are as they were, but for the link that now skips this one.
+      prove every index, kept in @kept { index == at or kept.is_stored(@pool.chains, @played) }
+      prove are_linked(@kept.without(at), @pool.chains)
+      prove are_in_order(@kept.without(at))
+      prove every kept in @kept { kept.header.is_followed_in(@pool.chains[0], @played) }
+      prove have_short_gaps(@kept.without(at), @last_move, @longest_wait, @replay_percent)
+
       @kept = proof_only(@kept.without(at))
       return true
     }
@@ -335,7 +341,7 @@ fn History.drop_oldest_stretch(edit self) {
   proved require @kept.size > 1
   claim before Checkpoint.release(released, _) { released.first != old @newest.first }
   claim never panics
-  claim @has_same_end(old self) and @kept == (old @kept)[1..]
+  claim @has_same_end(old self) and @kept == (old @kept)[1..] and @pool.free > old @pool.free
 
   second = @after(@oldest) else panic("what's added has to fit beside the pinned chunks")
   prove second == @kept[1].header and @pool.chain_of(@oldest.log.chunk) == 0
@@ -524,6 +530,13 @@ spec fn are_in_order(kept: [Kept]) -> Bool {
         and kept[earlier].header.log.offset <= kept[later].header.log.offset
         and kept[earlier].chain < kept[later].chain
     }
+  }
+}
+
+spec fn have_short_gaps(kept: [Kept], now: Int, longest_wait: Int, percent: Int) -> Bool {
+  every at in 1..kept.size {
+    (start, end) = (kept[at - 1].header.move, kept[at].header.move)
+    end - start <= longest_wait or (end - start) * 100 <= (now - end) * percent
   }
 }
 

@@ -120,7 +120,7 @@ fn read_draws(edit reader: Cursor) -> [u8] fails cursor.Error {
 }
 
 fn varint_size(number: u64) -> Int {
-  claim result == leb128.encoding(Int(number)).size
+  claim result == leb128.encoding(Int(number)).size and 1 <= result <= leb128.max_size
 
   ((number | 1).bit_width() + 6) / 7
 }
@@ -192,6 +192,9 @@ pub spec fn Move.matches(self, turn: Turn) -> Bool {
 
 proof fn size_of_draws(draws: [u64]) {
   claim draws.sum(draw => varint_size(draw)) == draws_bytes(draws).size
+  claim draws_bytes(draws).size <= draws.size * leb128.max_size
+
+  if draws.size > 0 { size_of_draws(draws[..draws.size - 1]) }
 }
 
 proof fn each_draw_takes_a_byte(draws: [u64]) {
