@@ -1,7 +1,8 @@
 // Reruns a report's moves on a game, and checks each one against what was recorded.
 //
-// This module has no `proved require`. Each importer would have to prove one again for its own
-// game, which can't be done if that game's `save` has an effect, such as logging.
+// This module has no `proved require`, and no claim about every value of a type. Each importer
+// would have to prove those again for its own game, which can't be done if that game's `save` has
+// an effect, such as logging. test/importer.sh tries such a game.
 
 import leb128
 import ./moves { Move, Turn }
@@ -101,16 +102,13 @@ pub type Replayer<G: Game> {
   loads: ProofOnly<List<Load>>,
   steps: ProofOnly<List<Step>>,
 }
-  // A deterministic game is in exactly the state that the player's was in.
-  claim every play: Play {
-    if @position is some(here) and @is_faithful_to(play.turns) {
-      play.turns.get(here) is some(turn) and saved_by(@game) == turn.state
-    }
+  claim every pub method {
+    if (old self).is_in_step() { @is_in_step() }
   }
 
 // The game may be in any state, since the first seek loads a checkpoint into it.
 pub fn Replayer.new(take report: Report, take game: G) -> Replayer<G> {
-  claim identical(result.report, report) and result.position is none
+  claim identical(result.report, report) and result.position is none and result.is_in_step()
 
   Replayer { report, game, position: none, saved: [], loads: proof_only([]), steps: proof_only([]) }
 }
@@ -130,7 +128,9 @@ pub fn Replayer.seek(edit self, move: Int) fails NotRetained | Divergence {
 
   // A deterministic game reaches any move in the report, in exactly the state that it had then.
   claim every play: Play {
-    if @is_faithful_to(play.turns) and @report.first_move() <= move <= @report.last_move() {
+    if (old self).is_in_step()
+        and @is_faithful_to(play.turns)
+        and @report.first_move() <= move <= @report.last_move() {
       succeeds and saved_by(@game) == play.turns[move].state
     }
   }
@@ -211,8 +211,6 @@ fn Replayer.run(edit self, start: Size, target: Size) fails Divergence {
 }
 
 fn Replayer.load(edit self, state: [u8]) fails Difference {
-  require @position is none
-
   is_accepted = @game.load(state)
   @loads = proof_only(@loads + [Load { state, is_accepted, after: saved_by(@game) }])
 
@@ -222,8 +220,6 @@ fn Replayer.load(edit self, state: [u8]) fails Difference {
 }
 
 fn Replayer.play(edit self, move: Move) fails Difference {
-  require @position is none
-
   var draws = Draws { encoded: move.encoded_draws }
   if @replay(move.input, edit draws) is some(failure) { fail failure }
   if draws.at < draws.encoded.size { fail :unused_draw }
@@ -234,7 +230,6 @@ fn Replayer.play(edit self, move: Move) fails Difference {
 // Has the game make a move, and returns its failure. This is where a Step is noted for the claims.
 fn Replayer.replay(edit self, input: [u8], edit draws: Draws) -> Difference? {
   from constants
-  require @position is none
 
   spec (before, given) = (saved_by(@game), draws.rest())
   var failure: Difference? = none
@@ -271,6 +266,16 @@ pub spec fn saved_by<G: Game>(game: G) -> List<u8> {
 
 // The moves of a recorded play, as in `Recorder.played`.
 pub spec data Play { turns: List<Turn> }
+
+// A deterministic game is in exactly the state that the player's was in at `position`. This is true
+// of a new Replayer, and each public method keeps it so.
+pub spec fn Replayer.is_in_step(self) -> Bool {
+  every play: Play {
+    if @position is some(here) and @is_faithful_to(play.turns) {
+      play.turns.get(here) is some(turn) and saved_by(@game) == turn.state
+    }
+  }
+}
 
 pub spec fn Replayer.is_faithful_to(self, played: [Turn]) -> Bool {
   @report.is_true_to(played) and @has_been_deterministic(played)

@@ -1,0 +1,26 @@
+#!/bin/sh
+# Adds the package to a new project, and proves and runs the README's example there. An importer has
+# to prove some of the package's claims again for its own game, which no proof here would show.
+set -eu
+
+package=$(pwd)
+project=$(mktemp -d)
+trap 'rm -rf "$project"' EXIT
+cd "$project"
+
+stet new . tool empty
+stet add "$package" games/retrace
+rm -f src/main.tests
+
+# The example's game is made as awkward as a Game may be: it can't be copied, and saving it logs.
+sed -n '/^```stet$/,/^```$/p' "$package/README.md" | sed \
+  -e '/^```/d' \
+  -e 's/^data Dial /unique type Dial /' \
+  -e 's/{ out.push(@angle) }$/{\n    Log.line("saving")\n    out.push(@angle)\n  }/' > src/main.stet
+grep -q '^unique type Dial' src/main.stet
+
+stet prove --thorough
+stet run > printed 2> logged
+grep -q saving logged
+grep -q '^Ten moves ago' printed
+test "$(wc -l < printed)" -eq 1
