@@ -88,24 +88,61 @@ With a state of 100 bytes, recording a move takes about 50 ns, whether the budge
 64 MiB. Those hold about 5,000 and 5.6 million small moves. test/long_play.stet prints these figures.
 
 ## What's proved
+These hold for any budget, options and play, short of running out of memory. They take the claims of
+Stet's own libraries as given. A *small* play is one with a budget of 2 KiB or more, in which no
+state or encoded move has taken over a fifth of it.
+
+**Recording** (src/recorder.stet, src/history.stet and src/chunks.stet)
+- Each chunk is in just one chain or is free, and none is lost. A kept checkpoint or move keeps its
+  bytes.
+- The history always begins with a complete checkpoint, and has every input and draw after it.
+- Making room never frees the newest checkpoint. It outlasts the next move, unless that move starts
+  a new history.
+- A refused move leaves the history as it was, and the next history starts after that move. In a
+  small play, no move is refused.
+- `Recorder.new`, `record` and `report` always end. They never panic, except that `record` does once
+  it has been given over 2^56 bytes of moves in all.
 - Recording a move never allocates or frees memory, in a native build.
-- Making room never picks the newest checkpoint to free. That its bytes stay intact is only tested.
-- A refused move leaves the history as it was, and the next history starts after that move. Which
-  moves are refused is only tested.
-- The thinning rule only allows a gap in which every move is within `replay_percent` of its age from
-  the gap's start, and which is at most half of the history. That the recorder applies the rule to
-  the right checkpoints is only tested.
-- No bytes can make `Report.read` panic or hang, short of running out of memory. A report that it
-  accepts has a first checkpoint, and a move for every number from there to its last. Looking up a
-  move's checkpoint finds the nearest at or before it.
-- For the demo's game, a seek fails with `NotRetained` exactly when its move is outside the report.
+
+**Reports** (src/recorder.stet and src/reports.stet)
+- Whatever its `since`, a report is smaller than the budget, and `Report.read` accepts it. It has
+  every retained move from `since` on, and each state, input and draw in it is the one that was
+  played.
+- In a small play, a seek replays fewer than `checkpoint_every` moves, or else at most
+  `replay_percent` of the move's age.
+- No bytes can make `Report.read` panic or hang. A report that it accepts has a first checkpoint,
+  and a move for every number from there to its last.
+
+**Replaying** (src/replay.stet and proved.stet)
+- If the game is deterministic, a seek to any move in a recorder's report succeeds, whatever seeks
+  came before, and the game then saves exactly the bytes that were recorded. `first_divergence`
+  finds nothing. Deterministic means that the game loads a recorded state unchanged, and that from a
+  move's state, input and draws, it uses up the draws and comes to the next state.
+- For any game, `first_divergence` loads the first checkpoint, gives the game each move in order,
+  and stops at the first whose draws or fingerprint differ. It returns that move, and how it
+  differs. A seek does the same from the nearest checkpoint, or from where it is if that's nearer.
+- A seek fails with `NotRetained` exactly when its move is outside the report, and then changes
+  nothing.
+- No report, even a forged one, can make a replayer panic or hang. That's proved with one small
+  game. Yours has to be as safe.
+
+The proofs of replaying take the game's `save`, `load` and `replay` to return, and `save` to depend
+on nothing but the game. They see the game through a proof-only list of those calls, which
+`Replayer.load` and `Replayer.replay` keep, so read those two as part of the claims. A program that
+imports the package proves the recorder's inner claims again, which takes some seconds once.
 
 ## What's only tested, or checked as it runs
-That a report holds just the states, inputs and draws that were played, and that a seek gives the
-exact state, are tested on long random sessions against a full transcript. The same sessions compare
-the checkpoints that are kept with those of a plain recorder. Finding the first divergence, refusing
-a damaged report, and the size of a report are tested too.
+- How much play is kept. The proofs would allow a recorder that dropped old play sooner than it had
+  to. Long random sessions compare the checkpoints that are kept with those of a plain recorder.
+- In a play that isn't small, which moves are refused, when checkpoints are taken, and how quick a
+  seek is. The same sessions check those.
+- That a damaged report is refused, and that the format is the one that's documented.
+- That the recorder's memory stays within its budget. Its chunks are proved to, and the rest was
+  measured by hand.
+
+The sessions also check what's proved against a full transcript, with seeks in any order, reports
+since any move, and builds that have bugs in known moves.
 
 Each replayed move is checked against a 32-bit fingerprint, which misses a wrong state about once in
-four billion times. A report's checksum catches accidents and not forgery, so a game's `load` and
-`replay` should expect any bytes.
+four billion times, so `first_divergence` may then blame a later move, or none. A report's checksum
+catches accidents and not forgery, so a game's `load` and `replay` should expect any bytes.
