@@ -19,6 +19,7 @@ pub fn seek_gives_the_exact_state<G: Game>(
   bytes = recorder.report(since)
   var replayer = Replayer.new(Report.read(bytes), game)
   for other in earlier_seeks {
+    // Even a seek that fails leaves nothing wrong for a later one to build on.
     invariant replayer.is_in_step()
 
     replayer.seek(other) catch _ {}

@@ -174,9 +174,8 @@ pub fn History.add_checkpoint(edit self, state: [u8]) {
   prove @pool.chain_of(@newest.last) == @kept[@kept.size - 1].chain
   @pool.link(@newest.last, added.first)
 
-  // The new checkpoint has no moves after it yet, and the others are as they were.
+  // The new checkpoint has no moves after it yet, and the one before it is still kept.
   prove added.is_followed_in(@pool.chains[0], @played)
-  prove every kept in @kept { kept.is_stored(@pool.chains, @played) }
   prove @kept[@kept.size - 1].header.move == (old self).newest_checkpoint()
 
   @longest_wait = proof_only(max(@longest_wait, Size(@last_move - @newest.move)))

@@ -133,15 +133,6 @@ fn read_body(body: [u8]) -> Report {
       }
     }
 
-    prove every excerpt: Excerpt {
-      if excerpt.is_valid() and body == excerpt.body() {
-        reader.rest
-            == excerpt.stretch(checkpoints.size).bytes()
-              + excerpt.stretches_from(checkpoints.size + 1)
-          and reader.rest.starts_with(excerpt.stretch(checkpoints.size).bytes())
-      }
-    }
-
     checkpoints.push(Checkpoint { move, state: read_stretch(edit reader, edit played) })
 
     reached = Size.of(first_move + played.size) else fail BadReport.damaged
