@@ -1,3 +1,4 @@
+import retrace { Options }
 import system { FakeLog, FakeStdout }
 
 test "the demo finds the group of 19 that was only partly cleared" {
@@ -19,4 +20,29 @@ test "the demo finds the group of 19 that was only partly cleared" {
     + + + o # #    + + + # # #    + + + # # #
 
     """
+}
+
+fn findings(report: [u8]) -> Text {
+  var stdout = FakeStdout.new()
+  with Console = edit stdout { investigate(report) }
+  stdout.out.utf8_lossy()
+}
+
+test "a report can start at the highest score" {
+  var state = saved(Board.new(:shipped))
+  state.store_le64(gems.cells, u64.max_value())
+
+  // The corner's gem is cleared, and another of its kind drops in.
+  var recorder = Recorder.new(budget, state)
+  recorder.record([0], [0], state)
+  expect findings(recorder.report()).ends_with("The mended build plays just the same.\n")
+}
+
+test "a report can blame a move that isn't a tap" {
+  input: List<u8> = each([], [gems.cells], [0, 0])
+  var state = saved(Board.new(:shipped))
+  var recorder = Recorder.new(budget, state, Options { checkpoint_every: 1 })
+  state.swap(0, 1)
+  recorder.record(input, [], state)
+  expect findings(recorder.report()).contains("The move's input isn't a tap.\n")
 }
