@@ -35,6 +35,9 @@ fn play_and_report(taps: Int) -> List<u8> {
 
 // The developer's side: rerun the report on another build, and look at where the two part ways.
 fn investigate(bytes: [u8]) {
+  // A report comes from a player, so it may hold anything.
+  claim never panics
+
   report = Report.read(bytes)
   ages = report.checkpoints.map(checkpoint => "{report.last_move() - checkpoint.move}")
   Console.print("{bytes.size} bytes hold moves {report.first_move()} to {report.last_move()}.")
