@@ -12,6 +12,11 @@ const hole: u8 = '.'
 // The build that players have only clears this many gems of a group, which is the demo's bug.
 const shipped_group_limit = 16
 
+pub type Cell = Int where 0 <= it < cells
+
+// A row or a column.
+pub type Line = Int where 0 <= it < side
+
 pub type Build = shipped | mended
 
 pub type Board { gems: [u8; cells], score: u64 = 0, build: Build }
@@ -24,11 +29,13 @@ pub fn Board.new(build: Build) -> Board {
 
 // `roll(n)` gives a random number below n. Taking it as a parameter is what lets live play and a
 // replay run the same code.
-pub fn Board.tap<E>(edit self, cell: Int, roll: fn(Int) -> Int fails E) fails E {
+pub fn Board.tap<E>(edit self, cell: Cell, roll: fn(Int) -> Int fails E) fails E {
   var group = @group_at(cell)
   if @build == :shipped { group.truncate(shipped_group_limit) }
   for member in group { @gems[member] = hole }
-  @score += u64(group.size * group.size)
+
+  // The score stops at its limit, since a checkpoint may hold any.
+  @score = @score.saturating_add(u64(group.size * group.size))
 
   for column in 0..side { @settle(column) }
   for edit gem in @gems {
@@ -36,7 +43,13 @@ pub fn Board.tap<E>(edit self, cell: Int, roll: fn(Int) -> Int fails E) fails E 
   }
 }
 
-pub fn Board.row_text(self, row: Int) -> Text {
+// Returns none for an input that isn't a tap on the board.
+pub fn tapped_cell(input: [u8]) -> Cell? {
+  [cell] = input else return none
+  Cell.of(cell)
+}
+
+pub fn Board.row_text(self, row: Line) -> Text {
   @gems[row * side..(row + 1) * side].map(gem => "{Char(gem)}").join(" ")
 }
 
@@ -54,17 +67,25 @@ pub Board is Game {
   }
 
   fn replay(edit self, input: [u8], edit draws: Draws) {
-    if input is [cell] and cell < cells { @tap(cell, limit => draws.below(limit)) }
+    if tapped_cell(input) is some(cell) { @tap(cell, limit => draws.below(limit)) }
   }
 }
 
-fn Board.group_at(self, cell: Int) -> List<Int> {
-  var group: List<Int> = [cell], searched = 0
+fn Board.group_at(self, cell: Cell) -> List<Cell> {
+  claim result.size <= cells
+
+  var group: List<Cell> = [cell], searched = 0
   while group.get(searched) is some(member) {
+    invariant group.all_distinct(found => found) and group.size <= cells
+    decreases cells - searched
+
     for other in 0..cells {
+      invariant group.all_distinct(found => found)
+
       if are_neighbors(member, other) and @gems[other] == @gems[cell] { group.push_unique(other) }
     }
 
+    proof pigeonhole_in_range(group, found => found, 0, cells)
     searched += 1
   }
 
@@ -76,7 +97,7 @@ fn are_neighbors(a: Int, b: Int) -> Bool {
 }
 
 // Lets a column's gems fall, which leaves its holes at the top.
-fn Board.settle(edit self, column: Int) {
+fn Board.settle(edit self, column: Line) {
   var floor = side - 1
   for row in reverse 0..side {
     if @gems[row * side + column] == hole { continue }

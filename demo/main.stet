@@ -57,8 +57,12 @@ fn investigate(bytes: [u8]) {
   shipped.seek(divergence.move)
 
   move = report.move(divergence.move) else panic("the move was just replayed")
-  cell = Int(move.input[0])
-  Console.print("The player tapped row {cell / gems.side + 1}, column {cell % gems.side + 1}.\n")
+  if gems.tapped_cell(move.input) is some(cell) {
+    Console.print("The player tapped row {cell / gems.side + 1}, column {cell % gems.side + 1}.\n")
+  } else {
+    Console.print("The move's input isn't a tap.\n")
+  }
+
   Console.print(
     "before         player saw     mended rerun (a dot is a hole that it had no draw for)"
   )
