@@ -110,8 +110,8 @@ state or encoded move has taken over a fifth of it.
   played.
 - In a small play, a seek replays fewer than `checkpoint_every` moves, or else at most
   `replay_percent` of the move's age.
-- No bytes can make `Report.read` panic or hang. A report that it accepts has a first checkpoint,
-  and a move for every number from there to its last.
+- No bytes can make `Report.read` panic or hang. A report that it accepts has the right header and
+  CRC-32, a first checkpoint, and a move for every number from there to its last.
 
 **Replaying** (src/replay.stet and proved.stet)
 - If the game is deterministic, a seek to any move in a recorder's report succeeds, whatever seeks
@@ -124,7 +124,7 @@ state or encoded move has taken over a fifth of it.
 - A seek fails with `NotRetained` exactly when its move is outside the report, and then changes
   nothing.
 - No report, even a forged one, can make a replayer panic or hang. That's proved with one small
-  game. Yours has to be as safe.
+  game, and the demo's is proved not to panic too. Yours has to be as safe.
 
 The proofs of replaying take the game's `save`, `load` and `replay` to return, and `save` to depend
 on nothing but the game. They see the game through a proof-only list of those calls, which
@@ -136,7 +136,7 @@ imports the package proves the recorder's inner claims again, which takes some s
   to. Long random sessions compare the checkpoints that are kept with those of a plain recorder.
 - In a play that isn't small, which moves are refused, when checkpoints are taken, and how quick a
   seek is. The same sessions check those.
-- That a damaged report is refused, and that the format is the one that's documented.
+- That those checks on a report catch damage, and that the format is the one that's documented.
 - That the recorder's memory stays within its budget. Its chunks are proved to, and the rest was
   measured by hand.
 

@@ -60,6 +60,9 @@ pub fn Report.read(bytes: [u8]) -> Report fails BadReport {
     if excerpt.is_valid() and bytes == excerpt.bytes() { succeeds and result.holds(excerpt) }
   }
 
+  // Nothing is accepted unless it has this format's header, and its checksum is right.
+  claim if succeeds { is_intact(bytes) }
+
   read_body(checked_body(bytes)) catch cursor.Error(_) { fail BadReport.damaged }
 }
 
@@ -92,6 +95,7 @@ pub fn Report.checkpoint_for(self, move: Int) -> Checkpoint? {
 
 // Returns what's between the header and the checksum.
 fn checked_body(bytes: [u8]) -> [u8] fails BadReport {
+  claim if succeeds { is_intact(bytes) }
   claim every excerpt: Excerpt {
     if excerpt.is_valid() and bytes == excerpt.bytes() { succeeds and result == excerpt.body() }
   }
@@ -195,6 +199,12 @@ pub spec fn Report.is_true_to(self, played: [Turn]) -> Bool {
     and every number in @first_move() + 1..=@last_move() {
       @move(number) is some(move) and move.matches(played[number])
     }
+}
+
+spec fn is_intact(bytes: [u8]) -> Bool {
+  end = bytes.size - 4
+  bytes.starts_with(['R', 'T', 'R', 'C', 1])
+    and bytes[end..] == crc.crc32_of(0, bytes[..end]).le_bytes()
 }
 
 // A part of the play: a checkpoint at each of `starts`, and each move from the first of those on.

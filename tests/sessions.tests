@@ -201,3 +201,22 @@ test "seeks in any order give the exact state, and one outside the report change
     }
   }
 }
+
+type Damage = flip | cut | lose_a_byte | gain_a_byte
+
+test "a session's report is refused after any damage" (shape: Shape, damage: Damage, seed: u64) {
+  bytes = recorded(transcript(shape, seed), shape, Options {}).report()
+  var rng = random.new(seed)
+  for _ in 0..20 {
+    var damaged = copy bytes
+    at = rng.below(bytes.size)
+    match damage {
+      :flip => damaged[at] ^= u8(rng.between(1, 255))
+      :cut => damaged.truncate(at)
+      :lose_a_byte => _ = damaged.remove(at)
+      :gain_a_byte => damaged.insert(at + 1, u8(rng.below(256)))
+    }
+
+    expect Report.read(damaged) fails _
+  }
+}
