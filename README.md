@@ -100,6 +100,10 @@ state or encoded move has taken over a fifth of it.
   a new history.
 - A refused move leaves the history as it was, and the next history starts after that move. In a
   small play, no move is refused.
+- In any play, a move is only refused if the budget can't hold it beside the newest checkpoint and
+  the moves since, or can't hold its state when it starts a new history. A checkpoint is only late
+  if it doesn't fit beside those, and only early once they fill over half of the budget. Each of
+  these sums allows a sixteenth, and 350 bytes, for overhead.
 - `Recorder.new`, `record` and `report` always end. They never panic, except that `record` does once
   it has been given over 2^56 bytes of moves in all.
 - Recording a move never allocates or frees memory, in a native build.
@@ -134,8 +138,7 @@ imports the package proves the recorder's inner claims again, which takes some s
 ## What's only tested, or checked as it runs
 - How much play is kept. The proofs would allow a recorder that dropped old play sooner than it had
   to. Long random sessions compare the checkpoints that are kept with those of a plain recorder.
-- In a play that isn't small, which moves are refused, when checkpoints are taken, and how quick a
-  seek is. The same sessions check those.
+- How quick a seek is in a play that isn't small. The same sessions check that.
 - That those checks on a report catch damage, and that the format is the one that's documented.
 - That the recorder's memory stays within its budget. Its chunks are proved to, and the rest was
   measured by hand.

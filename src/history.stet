@@ -445,6 +445,13 @@ pub spec fn History.kept_moves(self) -> List<Int> {
   @kept.map(kept => Int(kept.header.move))
 }
 
+// The size of the newest checkpoint's state, and of the moves since.
+pub spec fn History.pinned_bytes(self) -> Int {
+  claim result == @newest.state_size + @log_end.offset - @newest.log.offset
+
+  @played[@newest.move].state.size + moves.turns_bytes(@played[@newest.move + 1..]).size
+}
+
 // The position of the checkpoint that a report starts at.
 pub spec fn History.start_for(self, since: Int) -> Int {
   claim 0 <= result < @kept.size

@@ -58,6 +58,7 @@ pub fn Recorder.new(budget: Budget, state: [u8], options: Options = Options {}) 
   }
 
   claim if are_small([Turn { input: [], draws: [], state }], budget) { succeeds }
+  claim if fails NoRoom(refusal) { budget < refusal.needed <= with_overhead(state.size) }
 
   capacity = budget / chunks.chunk_cost
   check_room(history.chunks_to_start(state.size), capacity)
@@ -76,6 +77,17 @@ pub fn Recorder.new(budget: Budget, state: [u8], options: Options = Options {}) 
 // then as it was, and can still be exported. It can't be continued without a hole, so the next move
 // starts a new one.
 pub fn Recorder.record(edit self, input: [u8], draws: [u64], state: [u8]) fails NoRoom {
+  spec continues = (old self).last_move() == old @moves_played
+  spec newest = (old @history).newest_checkpoint()
+
+  // What can't be given up for this move: the newest checkpoint and the moves since, or else the
+  // state that a new history starts with.
+  spec pinned_bytes = if continues {
+    (old @history).pinned_bytes() + Turn { input, draws, state }.bytes().size
+  } else {
+    state.size
+  }
+
   claim never allocates
   claim never frees
   claim terminates
@@ -91,13 +103,21 @@ pub fn Recorder.record(edit self, input: [u8], draws: [u64], state: [u8]) fails 
   claim if succeeds { @last_move() == @moves_played } else { identical(@history, old @history) }
 
   // No history reaches back over a move that was refused.
-  claim if succeeds and (old self).last_move() < old @moves_played {
-    @first_move() == @moves_played
-  }
+  claim if succeeds and not continues { @first_move() == @moves_played }
 
   // Unless a new history starts, the newest checkpoint outlasts the call, even if it takes another.
-  claim if (old self).last_move() == old @moves_played {
-    @history.kept_moves().has((old @history).newest_checkpoint())
+  claim if continues { @history.kept_moves().has(newest) }
+
+  // However large the moves are, or have been, one is only refused for lack of room.
+  claim if fails NoRoom(refusal) { @budget < refusal.needed <= with_overhead(pinned_bytes) }
+
+  // A checkpoint is only late for lack of room, and only early once the budget is half full.
+  claim if succeeds and @moves_played - @history.newest_checkpoint() >= @checkpoint_every {
+    with_overhead(pinned_bytes + state.size) > @budget
+  }
+
+  claim if continues and newest < @history.newest_checkpoint() < newest + @checkpoint_every {
+    2 * with_overhead(pinned_bytes) > @budget
   }
 
   has_missed_a_move = @last_move() < @moves_played
@@ -177,6 +197,10 @@ fn counters_are_full() -> never {
 pub spec fn Recorder.options(self) -> Options {
   Options { checkpoint_every: @checkpoint_every, replay_percent: @history.replay_percent }
 }
+
+// The most that it takes to store this many bytes of moves and of up to two states, counting links,
+// headers and chunks that are partly filled.
+spec fn with_overhead(bytes: Int) -> Int { bytes + bytes / 16 + 350 }
 
 spec fn seeks_quickly(report: Report, options: Options) -> Bool {
   every move in report.first_move()..=report.last_move() {
