@@ -98,6 +98,8 @@ state or encoded move has taken over a fifth of it.
 - The history always begins with a complete checkpoint, and has every input and draw after it.
 - Making room never frees the newest checkpoint. It outlasts the next move, unless that move starts
   a new history.
+- A checkpoint is only thinned, or a stretch dropped, while too few chunks are free for what's being
+  added. A stretch is only dropped if no checkpoint may be thinned.
 - A refused move leaves the history as it was, and the next history starts after that move. In a
   small play, no move is refused.
 - In any play, a move is only refused if the budget can't hold it beside the newest checkpoint and
@@ -136,8 +138,8 @@ on nothing but the game. They see the game through a proof-only list of those ca
 imports the package proves the recorder's inner claims again, which takes some seconds once.
 
 ## What's only tested, or checked as it runs
-- How much play is kept. The proofs would allow a recorder that dropped old play sooner than it had
-  to. Long random sessions compare the checkpoints that are kept with those of a plain recorder.
+- Just which checkpoints are kept, such as which one is thinned when several may be. Long random
+  sessions compare them with those of a plain recorder.
 - How quick a seek is in a play that isn't small. The same sessions check that.
 - That those checks on a report catch damage, and that the format is the one that's documented.
 - That the recorder's memory stays within its budget. Its chunks are proved to, and the rest was

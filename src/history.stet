@@ -129,6 +129,8 @@ pub fn History.pinned_with(self, move_size: Size) -> Size {
 }
 
 pub fn History.add_move(edit self, move: NewMove, turn: ProofOnly<Turn>) {
+  spec needed = (old @log_end.offset % chunks.chunk_size + turn.bytes().size) / chunks.chunk_size
+
   require @pinned_with(move.encoded_size()) <= @capacity()
   proved require move.bytes() == turn.bytes()
   proved require @last_move < Size.largest()
@@ -138,6 +140,11 @@ pub fn History.add_move(edit self, move: NewMove, turn: ProofOnly<Turn>) {
   claim @played == old @played + [turn] and @last_move == old @last_move + 1
   claim @newest == old @newest and @has_same_limits(old self) and @longest_wait == old @longest_wait
   claim @log_end.offset == old @log_end.offset + turn.bytes().size
+
+  // Nothing is given up while there's room, and no play is dropped while a checkpoint could go.
+  claim if old @pool.free >= needed { @kept == old @kept }
+  claim before History.thin_one(now) { now.pool.free < needed }
+  claim before History.drop_oldest_stretch(now) { now.pool.free < needed and not now.can_thin() }
 
   @make_room(@log_end.growth(move.encoded_size()))
   prove @pool.chain_of(@log_end.chunk) == 0
@@ -159,6 +166,8 @@ pub fn History.can_add_checkpoint(self, state_size: Size) -> Bool {
 
 // Adds the state after the last move. The checkpoint before it stays pinned until it's complete.
 pub fn History.add_checkpoint(edit self, state: [u8]) {
+  spec needed = (header_size + state.size) / chunks.chunk_size + 1
+
   require @newest_checkpoint() < @last_move, @can_add_checkpoint(state.size)
   proved require @played[@last_move].state == state
   claim never panics
@@ -168,6 +177,11 @@ pub fn History.add_checkpoint(edit self, state: [u8]) {
   claim @kept_moves().has((old self).newest_checkpoint())
   claim @longest_wait == max(old @longest_wait, @last_move - (old self).newest_checkpoint())
   claim @pinned_with(0) == chunks_to_start(state.size)
+
+  // Room is made as sparingly as it is for a move.
+  claim if old @pool.free >= needed { (old @kept).is_prefix_of(@kept) }
+  claim before History.thin_one(now) { now.pool.free < needed }
+  claim before History.drop_oldest_stretch(now) { now.pool.free < needed and not now.can_thin() }
 
   @make_room(checkpoint_chunks(state.size))
   added = write_checkpoint(edit @pool, @last_move, @log_end, state)
@@ -303,12 +317,15 @@ fn History.thin_one(edit self) -> Bool {
   claim terminates
   claim @has_same_end(old self)
   claim if result { @pool.free > old @pool.free } else { identical(self, old self) }
+  claim result == (old self).can_thin()
+  claim if result { @oldest == old @oldest and @kept.size == old @kept.size - 1 }
 
   spec var at = 1
   var before = @oldest
   var middle = @after(before) else return false
   while @after(middle) is some(next) {
     invariant 1 <= at < @kept.size and before == @kept[at - 1].header and middle == @kept[at].header
+    invariant every passed in 1..at { not @can_thin_at(passed) }
     decreases @last_move - middle.move
 
     if thinning.may_thin(before.move, next.move, @last_move, @replay_percent) {
@@ -480,6 +497,18 @@ spec fn History.stretch(self, index: Int) -> Stretch {
   start = @kept[index].header.move
   end = @kept.get(index + 1)?.header.move else @last_move
   Stretch { state: @played[start].state, turns: @played[start + 1..end + 1] }
+}
+
+spec fn History.can_thin(self) -> Bool {
+  any at in 1..@kept.size - 1 { @can_thin_at(at) }
+}
+
+// Whether this checkpoint has two neighbors, and the gap between those is short for its age.
+spec fn History.can_thin_at(self, at: Int) -> Bool {
+  if not 0 < at < @kept.size - 1 { return false }
+
+  (start, end) = (@kept[at - 1].header.move, @kept[at + 1].header.move)
+  (end - start) * 100 <= (@last_move - end) * @replay_percent
 }
 
 // Only older checkpoints and moves can have gone.
