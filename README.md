@@ -134,8 +134,10 @@ state or encoded move has taken over a fifth of it.
 
 The proofs of replaying take the game's `save`, `load` and `replay` to return, and `save` to depend
 on nothing but the game. They see the game through a proof-only list of those calls, which
-`Replayer.load` and `Replayer.replay` keep, so read those two as part of the claims. A program that
-imports the package proves the recorder's inner claims again, which takes some seconds once.
+`Replayer.load` and `Replayer.replay` keep, so read those two as part of the claims. With one small
+game, the real calls are also proved to get a checkpoint, or a move's input and draws, unchanged. A
+program that imports the package proves the recorder's inner claims again, which takes some seconds
+once.
 
 ## What's only tested, or checked as it runs
 - Just which checkpoints are kept, such as which one is thinned when several may be. Long random

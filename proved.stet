@@ -64,3 +64,20 @@ pub fn any_bytes_are_safe_to_replay(bytes: [u8], moves: [Int]) {
     _ = replayer.report.move(move)?.draws()
   }
 }
+
+// The replayer's own claims see the game through its list of calls. This one is about the real
+// calls, which a claim can only name for a particular game.
+pub fn the_game_gets_what_was_recorded(take report: Report, move: Int) {
+  claim before Dial.load(_, state) { (old report).checkpoints.any(kept => kept.state == state) }
+  claim before Dial.replay(_, input, draws) {
+    any number: Int {
+      (old report).move(number) is some(recorded)
+        and input == recorded.input
+        and draws.are_of(recorded)
+    }
+  }
+
+  var replayer = Replayer.new(report, Dial {})
+  _ = replayer.first_divergence()
+  replayer.seek(move) catch _ {}
+}

@@ -74,8 +74,10 @@ pub fn Draws.next(edit self) -> u64 fails Difference {
 pub fn Draws.below(edit self, limit: Int) -> Int fails Difference {
   claim if succeeds { 0 <= result < limit }
   claim every drawn: List<u64> {
-    if (old self).rest() == moves.draws_bytes(drawn) and not drawn.is_empty() {
-      if drawn[0] >= limit {
+    if (old self).rest() == moves.draws_bytes(drawn) {
+      if drawn.is_empty() {
+        fails :extra_draw
+      } else if drawn[0] >= limit {
         fails :draw_out_of_range
       } else {
         succeeds and result == drawn[0] and @rest() == moves.draws_bytes(drawn[1..])
@@ -150,6 +152,7 @@ pub fn Replayer.seek(edit self, move: Int) fails NotRetained | Divergence {
 pub fn Replayer.first_divergence(edit self) -> Divergence? {
   claim identical(@report, old @report)
   claim @has_rerun_from_checkpoint(old self, @report.checkpoints[0], @report.last_move(), result)
+  claim if result is none { @position == @report.last_move() } else { @position is none }
 
   // A deterministic game is never blamed.
   claim every play: Play {
@@ -307,6 +310,8 @@ spec fn Step.agrees_with(self, played: [Turn]) -> Bool {
 
 // The bytes of the draws that haven't been taken.
 pub spec fn Draws.rest(self) -> List<u8> { @encoded[@at..] }
+
+pub spec fn Draws.are_of(self, move: Move) -> Bool { @rest() == move.encoded_draws }
 
 // One call of the game's `load`, and the state that it left.
 spec data Load { state: List<u8>, is_accepted: Bool, after: List<u8> }
