@@ -127,6 +127,7 @@ state or encoded move has taken over a fifth of it.
 - For any game, `first_divergence` loads the first checkpoint, gives the game each move in order,
   and stops at the first whose draws or fingerprint differ. It returns that move, and how it
   differs. A seek does the same from the nearest checkpoint, or from where it is if that's nearer.
+  An extra draw, or one that's out of range, only counts if the game's `replay` fails with it.
 - A seek fails with `NotRetained` exactly when its move is outside the report, and then changes
   nothing.
 - No report, even a forged one, can make a replayer panic or hang. That's proved with one small

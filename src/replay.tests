@@ -109,3 +109,26 @@ test "a wrong state can be looked at, but no later seek builds on it" {
   replayer.seek(target)
   expect replayer.game.total == total_after(target)
 }
+
+// This plays as Tally does, but takes a move's draws by asking until there are no more.
+data Drainer { tally: Tally = Tally {} }
+
+Drainer is Game {
+  fn save(self, edit out: List<u8>) { @tally.save(edit out) }
+
+  fn load(edit self, state: [u8]) -> Bool { @tally.load(state) }
+
+  fn replay(edit self, input: [u8], edit draws: Draws) {
+    @tally.total += input[0]
+    loop {
+      draw = draws.next() catch _ { break }
+      @tally.total += u32(draw)
+    }
+  }
+}
+
+test "a game that catches a draw's failure isn't blamed for it" {
+  bytes = recording()
+  var replayer = Replayer.new(Report.read(bytes), Drainer {})
+  expect replayer.first_divergence() is none
+}
