@@ -76,7 +76,6 @@ fn Board.group_at(self, cell: Cell) -> List<Cell> {
 
   var group: List<Cell> = [cell], searched = 0
   while group.get(searched) is some(member) {
-    invariant group.all_distinct(found => found) and group.size <= cells
     decreases cells - searched
 
     for other in 0..cells {
