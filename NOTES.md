@@ -3,9 +3,20 @@
 ## Open questions
 - SPEC.md doesn't say what happens to a move that could only be kept by giving up the newest
   checkpoint. Here it's refused, and the history stays as it was, so it can still be exported. The
-  next move starts a new history from its own state, since the old one would have a hole.
+  next move starts a new history from its own state, since the old one would have a hole. So a game
+  that only logs the refusal loses all of its earlier play. With a state of 45% of a 4 KiB budget,
+  that happens every 230 moves or so. Should the recorder instead stop, and keep the old history
+  until the game asks for a new one? Should `Recorder.new` refuse a budget too small for two states?
 - SPEC.md doesn't say how to choose between thinning and dropping. Here a checkpoint is thinned if
   the stretch that this leaves is short for its age, and otherwise the oldest stretch is dropped.
+- Should a checkpoint be taken whatever it costs in play? Here it is, if it fits. In a budget of
+  4 KiB, one state of 3,300 bytes that fell due cut the history from 383 moves to 32. Waiting for a
+  smaller state would keep that play, and make recent seeks slower.
+- Should `NoRoom` name a budget that's sure to be enough? Here it names what that one call lacked,
+  though its message says "a budget of at least". Another budget moves the checkpoints, so it may be
+  refused again, and a smaller one may happen to do. The README's rule of a fifth is the sure one.
+- Should a report have the move during which the game crashed? Here a move is recorded once it's
+  finished, so it doesn't. That would take a second call, which records the input before the move.
 
 ## Rules that always hold
 1. My report begins with a complete checkpoint, and no input or draw is missing after it.
@@ -21,7 +32,6 @@
 - A checkpoint that doesn't fit beside those waits for a smaller state. The move is still recorded.
 - After a refused move, each move is refused until one has a state that fits the budget. Only that
   move's state is kept, as the new first checkpoint. Refused moves still count in the numbering.
-- A move is recorded once it's finished, so a report doesn't have one during which the game crashed.
 - A seek only checks the checkpoint that it loads and the moves that it replays, so it can reach
   moves beyond a divergence.
 - A report whose `since` is before the history has all of it, and one whose `since` is after it

@@ -82,10 +82,15 @@ room to work, so allow for twenty states or more.
 
 `record` fails with `NoRoom` if a move doesn't fit beside the newest checkpoint and the moves since.
 The history can still be exported then, and the next move starts a new one. With a budget of 2 KiB
-or more, that doesn't happen unless a state or a move takes over a fifth of it.
+or more, that doesn't happen unless a state or a move takes over a fifth of it. Choose a budget by
+that rule, and not by the failure's `needed`, which only covers the call that was refused.
 
 With a state of 100 bytes, recording a move takes about 50 ns, whether the budget is 64 KiB or
 64 MiB. Those hold about 5,000 and 5.6 million small moves. test/long_play.stet prints these figures.
+Making room is slower at a low `replay_percent`: with both options at 1, a move takes about 600 ns.
+
+The budget doesn't cover reports. Exporting one allocates its bytes, and reading one of tiny moves
+takes about seven times its size again.
 
 ## What's proved
 These hold for any budget, options and play, short of running out of memory. They take the claims of
