@@ -1,5 +1,6 @@
 test "each failure explains itself" {
-  expect "{NoRoom { needed: 272 }}" == "the recorder needs a budget of at least 272 bytes"
+  expect "{NoRoom { needed: 2048 }}"
+    == "the recorder has no room: a budget of 2048 bytes is enough for the play so far"
   expect "{NotRetained { move: 3 }}" == "move 3 isn't in the report"
   expect "{BadReport.not_a_report}" == "this isn't a report"
   expect "{BadReport.unknown_version(2)}" == "the report has version 2, and only 1 can be read"
