@@ -1,7 +1,8 @@
 // Rules that span several calls, stated on the calls that a user makes. This file is only here for
 // its proofs. It has no `pub module` line, so the package's users can't import it.
 
-import ./retrace { Draws, Game, Recorder, Replayer, Report }
+import ./retrace { Budget, Draws, Game, NoRoom, Options, Recorder, Replayer, Report, Turn }
+import ./src/recorder as recording
 import ./src/replay
 
 // Whatever a recorder has been through, its report can be read. If the game is deterministic, then
@@ -35,6 +36,52 @@ pub fn seek_gives_the_exact_state<G: Game>(
       or replay.saved_by(replayer.game) == play.turns[move].state
   )
 }
+
+// The arguments of one call of `record`.
+pub data Call { input: List<u8>, draws: List<u64>, state: List<u8> }
+
+// After any refusal, the play up to and including that call can be recorded again with the budget
+// that it names, and any options. That only leaves out a number too large to be a Budget.
+pub fn the_named_budget_takes_the_same_play(
+  budget: Budget,
+  options: Options,
+  other_options: Options,
+  start: [u8],
+  calls: [Call],
+) {
+  claim succeeds
+
+  var recorder = Recorder.new(budget, start, options) catch NoRoom(refusal) {
+    named = Budget.of(refusal.needed) else return
+    return record_all(named, other_options, start, [])
+  }
+
+  for at, call in calls {
+    invariant recorder.played == turns_of(start, calls[..at])
+
+    recorder.record(call.input, call.draws, call.state) catch NoRoom(refusal) {
+      named = Budget.of(refusal.needed) else continue
+      record_all(named, other_options, start, calls[..at + 1])
+    }
+  }
+}
+
+fn record_all(budget: Budget, options: Options, start: [u8], calls: [Call]) fails NoRoom {
+  claim if recording.are_small(turns_of(start, calls), budget) { succeeds }
+
+  var recorder = Recorder.new(budget, start, options)
+  for at, call in calls {
+    invariant recorder.budget == budget and recorder.played == turns_of(start, calls[..at])
+
+    recorder.record(call.input, call.draws, call.state)
+  }
+}
+
+spec fn turns_of(start: [u8], calls: [Call]) -> List<Turn> {
+  [Turn { input: [], draws: [], state: start }] + calls.map(call => call.turn())
+}
+
+spec fn Call.turn(self) -> Turn { Turn { input: @input, draws: @draws, state: @state } }
 
 // This game uses all that a replayer gives it, and can't panic or hang by itself.
 data Dial { angle: u8 = 0 }

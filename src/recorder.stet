@@ -58,7 +58,11 @@ pub fn Recorder.new(budget: Budget, state: [u8], options: Options = Options {}) 
   }
 
   claim if are_small([Turn { input: [], draws: [], state }], budget) { succeeds }
-  claim if fails NoRoom(refusal) { budget < refusal.needed <= with_overhead(state.size) }
+  claim if fails { budget < with_overhead(state.size) }
+  claim if fails NoRoom(refusal) {
+    budget < refusal.needed
+      and is_sure_budget(refusal.needed, [Turn { input: [], draws: [], state }])
+  }
 
   capacity = budget / chunks.chunk_cost
   check_room(history.chunks_to_start(state.size), capacity)
@@ -109,7 +113,12 @@ pub fn Recorder.record(edit self, input: [u8], draws: [u64], state: [u8]) fails 
   claim if continues { @history.kept_moves().has(newest) }
 
   // However large the moves are, or have been, one is only refused for lack of room.
-  claim if fails NoRoom(refusal) { @budget < refusal.needed <= with_overhead(pinned_bytes) }
+  claim if fails { @budget < with_overhead(pinned_bytes) }
+
+  // The budget that a refusal names is for the whole play, and not just for this call.
+  claim if fails NoRoom(refusal) {
+    @budget < refusal.needed and is_sure_budget(refusal.needed, @played)
+  }
 
   // A checkpoint is only late for lack of room, and only early once the budget is half full.
   claim if succeeds and @moves_played - @history.newest_checkpoint() >= @checkpoint_every {
@@ -215,6 +224,11 @@ pub spec fn are_small(played: [Turn], budget: Int) -> Bool {
   budget >= 2048 and every turn in played {
     turn.bytes().size <= budget / 5 and turn.state.size <= budget / 5
   }
+}
+
+// Whether this is the least budget in which the play is small.
+spec fn is_sure_budget(budget: Int, played: [Turn]) -> Bool {
+  are_small(played, budget) and not are_small(played, budget - 1)
 }
 
 spec fn has_short_gaps(report: Report, options: Options) -> Bool {
