@@ -12,9 +12,6 @@
 - Should a checkpoint be taken whatever it costs in play? Here it is, if it fits. In a budget of
   4 KiB, one state of 3,300 bytes that fell due cut the history from 383 moves to 32. Waiting for a
   smaller state would keep that play, and make recent seeks slower.
-- Should `NoRoom` name a budget that's sure to be enough? Here it names what that one call lacked,
-  though its message says "a budget of at least". Another budget moves the checkpoints, so it may be
-  refused again, and a smaller one may happen to do. The README's rule of a fifth is the sure one.
 - Should a report have the move during which the game crashed? Here a move is recorded once it's
   finished, so it doesn't. That would take a second call, which records the input before the move.
 
@@ -26,6 +23,8 @@
 5. Recent moments stay quick to reach: thinning only slows a seek in proportion to its age.
 6. If a rerun differs, I'm told the first move at which it does.
 7. A damaged report is refused, and never crashes the program that reads it.
+8. If I record the same play again with the budget that a refusal named, and any options, nothing is
+   refused up to and including that call.
 
 ## Other rules
 - A checkpoint is taken early once the newest one and the moves since fill over half of the budget.

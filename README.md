@@ -82,8 +82,11 @@ room to work, so allow for twenty states or more.
 
 `record` fails with `NoRoom` if a move doesn't fit beside the newest checkpoint and the moves since.
 The history can still be exported then, and the next move starts a new one. With a budget of 2 KiB
-or more, that doesn't happen unless a state or a move takes over a fifth of it. Choose a budget by
-that rule, and not by the failure's `needed`, which only covers the call that was refused.
+or more, that doesn't happen unless a state or a move takes over a fifth of it.
+
+So the *sure budget* is five times the largest state or encoded move, or 2,048 if that's more. A
+refusal's `needed` is the sure budget for the play so far. It counts the starting state and every
+call, even one that was refused or has left the history. A smaller budget may happen to do.
 
 With a state of 100 bytes, recording a move takes about 50 ns, whether the budget is 64 KiB or
 64 MiB. Those hold about 5,000 and 5.6 million small moves. test/long_play.stet prints these figures.
@@ -111,6 +114,9 @@ state or encoded move has taken over a fifth of it.
   the moves since, or can't hold its state when it starts a new history. A checkpoint is only late
   if it doesn't fit beside those, and only early once they fill over half of the budget. Each of
   these sums allows a sixteenth, and 350 bytes, for overhead.
+- A refusal names exactly the sure budget, which is more than the one that it had. If the same play
+  is recorded with that, and any options, nothing is refused up to and including that call. A budget
+  can't be over 256 GiB, so this leaves out a state or a move of over a fifth of that.
 - `Recorder.new`, `record` and `report` always end. They never panic, except that `record` does once
   it has been given over 2^56 bytes of moves in all.
 - Recording a move never allocates or frees memory, in a native build.

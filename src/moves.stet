@@ -30,14 +30,22 @@ pub fn fingerprint_of(state: [u8]) -> u32 {
   u32.wrap(xxh.xxh64(state))
 }
 
+// A move's size doesn't depend on its fingerprint, so it's known without reading the state.
+pub fn encoded_size(input: [u8], draws: [u64]) -> Size {
+  claim never panics
+  claim every check: u32 { result == move_bytes(input, draws, check).size }
+
+  proof size_of_draws(draws)
+  input_size = varint_size(u64(input.size)) + input.size
+  draws_size = varint_size(u64(draws.size)) + draws.sum(draw => varint_size(draw))
+  input_size + draws_size + fingerprint_size
+}
+
 pub fn NewMove.encoded_size(self) -> Size {
   claim never panics
   claim result == @bytes().size
 
-  proof size_of_draws(@draws)
-  input_size = varint_size(u64(@input.size)) + @input.size
-  draws_size = varint_size(u64(@draws.size)) + @draws.sum(draw => varint_size(draw))
-  input_size + draws_size + fingerprint_size
+  encoded_size(@input, @draws)
 }
 
 // Adds the move to the chain that ends at `end`. The pool must have room for it.

@@ -13,17 +13,23 @@ pub type Interval = Int where it >= 1
 
 pub data Options { checkpoint_every: Interval = 32, replay_percent: ReplayPercent = 50 }
 
-// `needed` is the smallest budget that holds what was refused, beside what can't be given up.
+// With a budget of `needed`, and any options, nothing in the play so far would have been refused.
+// A smaller one may happen to do.
 pub data NoRoom { needed: Int }
 
 NoRoom is Shown {
-  fn text(self) -> Text { "the recorder needs a budget of at least {@needed} bytes" }
+  fn text(self) -> Text {
+    "the recorder has no room: a budget of {@needed} bytes is enough for the play so far"
+  }
 }
 
 pub type Recorder {
   history: History,
   checkpoint_every: Interval,
   pub readonly moves_played: Size,
+
+  // The size of the largest state or encoded move that it has been given, even if that wasn't kept.
+  largest_size: Size,
 
   // Every move that `record` was given, even if it was refused, after one for the starting state.
   pub readonly played: ProofOnly<List<Turn>>,
@@ -33,6 +39,7 @@ pub type Recorder {
   claim @played.size == @moves_played + 1 and @history.played.is_prefix_of(@played)
   claim @history.capacity() == @budget / chunks.chunk_cost
   claim max(@moves_played, @history.bytes_logged()) <= moves.turns_bytes(@played).size
+  claim is_sure_budget(sure_budget(@largest_size), @played)
 
   // While the moves are small, half of the pool can be cleared for the next move and its state.
   claim if are_small(@played, @budget) {
@@ -65,11 +72,12 @@ pub fn Recorder.new(budget: Budget, state: [u8], options: Options = Options {}) 
   }
 
   capacity = budget / chunks.chunk_cost
-  check_room(history.chunks_to_start(state.size), capacity)
+  check_room(history.chunks_to_start(state.size), capacity, state.size)
   Recorder {
     history: History.new(u32(capacity), options.replay_percent, state),
     checkpoint_every: options.checkpoint_every,
     moves_played: 0,
+    largest_size: state.size,
     played: proof_only([Turn { input: [], draws: [], state }]),
     budget: proof_only(budget),
   }
@@ -129,20 +137,21 @@ pub fn Recorder.record(edit self, input: [u8], draws: [u64], state: [u8]) fails 
     2 * with_overhead(pinned_bytes) > @budget
   }
 
+  size = moves.encoded_size(input, draws)
   has_missed_a_move = @last_move() < @moves_played
   @moves_played = Size.of(@moves_played + 1) else counters_are_full()
+  @largest_size = max(@largest_size, max(size, state.size))
   @played = proof_only(@played + [Turn { input, draws, state }])
   if has_missed_a_move {
-    check_room(history.chunks_to_start(state.size), @history.capacity())
+    check_room(history.chunks_to_start(state.size), @history.capacity(), @largest_size)
     @history.restart(@moves_played, state, @played)
     return
   }
 
-  move = NewMove { input, draws, fingerprint: moves.fingerprint_of(state) }
-  size = move.encoded_size()
   pinned = @history.pinned_with(size)
-  check_room(pinned, @history.capacity())
+  check_room(pinned, @history.capacity(), @largest_size)
   if @history.bytes_logged() + size > Size.largest() { counters_are_full() }
+  move = NewMove { input, draws, fingerprint: moves.fingerprint_of(state) }
   @history.add_move(move, proof_only(Turn { input, draws, state }))
 
   // A checkpoint that doesn't fit stays due, in case a later state is smaller.
@@ -194,9 +203,12 @@ fn is_checkpoint_due(kept: History, interval: Interval, pinned: Size) -> Bool {
   kept.last_move - kept.newest_checkpoint() >= interval or 2 * pinned > kept.capacity()
 }
 
-fn check_room(needed_chunks: Size, capacity: Size) fails NoRoom {
-  if needed_chunks > capacity { fail NoRoom { needed: needed_chunks * chunks.chunk_cost } }
+fn check_room(needed_chunks: Size, capacity: Size, largest_size: Size) fails NoRoom {
+  if needed_chunks > capacity { fail NoRoom { needed: sure_budget(largest_size) } }
 }
+
+// A budget that refuses nothing, so long as no state or encoded move is larger than this.
+fn sure_budget(largest_size: Size) -> Int { max(5 * largest_size, 2048) }
 
 // Moves and their bytes are counted from the start of play, and this is where those counts end.
 fn counters_are_full() -> never {

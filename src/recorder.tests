@@ -6,7 +6,7 @@ fn Recorder.checkpoint_moves(self) -> List<Int> {
 }
 
 test "a budget that's too small says what would do" {
-  expect Recorder.new(each(0, 271), zeros(100)) fails NoRoom { needed: 272 }
+  expect Recorder.new(each(0, 271), zeros(100)) fails NoRoom { needed: 2048 }
   expect Recorder.new(272, zeros(100)).checkpoint_moves() == [0]
 }
 
@@ -34,7 +34,7 @@ test "a refused move leaves the report as it was, and the next move starts a new
   var recorder = Recorder.new(1024, "start")
   recorder.record("one", [], "after one")
   before = recorder.report()
-  expect recorder.record(zeros(2000), [], "after two") fails NoRoom { needed: 2244 }
+  expect recorder.record(zeros(2000), [], "after two") fails NoRoom { needed: 10_035 }
   expect recorder.record("three", [], zeros(2000)) fails NoRoom { .. }
   expect recorder.report() == before and recorder.last_move() == 1
 
@@ -49,7 +49,7 @@ test "a refused move leaves the report as it was, and the next move starts a new
 test "a state that takes most of the budget keeps its checkpoint until a move is refused" {
   var recorder = Recorder.new(680, zeros(500))
   for _ in 0..10 { recorder.record([], [], zeros(500)) }
-  expect recorder.record([], [], zeros(500)) fails NoRoom { needed: 748 }
+  expect recorder.record([], [], zeros(500)) fails NoRoom { needed: 2500 }
   expect recorder.checkpoint_moves() == [0] and recorder.last_move() == 10
 }
 

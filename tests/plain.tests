@@ -8,6 +8,7 @@ pub type Recorder {
 
   // These have an item for every move ever played, starting with move 0.
   state_sizes: List<Int>,
+  move_sizes: List<Int> = [0],
   log_sizes: List<Int> = [0],
 
   pub readonly checkpoints: List<Int> = [0],
@@ -27,6 +28,7 @@ pub fn Recorder.new(
 pub fn Recorder.record(edit self, input: [u8], draws: [u64], state_size: Int) -> Bool {
   move = @state_sizes.size
   @state_sizes.push(state_size)
+  @move_sizes.push(move_size(input, draws))
   @log_sizes.push(@log_sizes[move - 1])
   if @last_move < move - 1 {
     if not @fits([move]) { return false }
@@ -36,7 +38,7 @@ pub fn Recorder.record(edit self, input: [u8], draws: [u64], state_size: Int) ->
   }
 
   newest = @checkpoints[@checkpoints.size - 1]
-  @log_sizes[move] += move_size(input, draws)
+  @log_sizes[move] += @move_sizes[move]
   if not @fits([newest]) {
     @log_sizes[move] = @log_sizes[move - 1]
     return false
@@ -52,6 +54,13 @@ pub fn Recorder.record(edit self, input: [u8], draws: [u64], state_size: Int) ->
   }
 
   true
+}
+
+// The budget that a refusal names.
+pub fn Recorder.needed(self) -> Int {
+  var needed = 2048
+  for size in @state_sizes + @move_sizes { needed = max(needed, 5 * size) }
+  needed
 }
 
 fn Recorder.give_one_up(edit self) {

@@ -60,9 +60,10 @@ pub fn transcript(shape: Shape, seed: u64) -> List<Played> {
   played
 }
 
-fn is_accepted(edit recorder: Recorder, move: Played) -> Bool {
-  recorder.record(move.input, move.draws, move.state) catch NoRoom(_) { return false }
-  true
+// Returns the refusal, if there is one.
+fn offer(edit recorder: Recorder, move: Played) -> NoRoom? {
+  recorder.record(move.input, move.draws, move.state) catch NoRoom(refusal) { return refusal }
+  none
 }
 
 fn checkpoint_moves(report: Report) -> List<Int> { report.checkpoints.map(kept => Int(kept.move)) }
@@ -76,7 +77,8 @@ test "it keeps what a plain version keeps, after every move" (
   var recorder = Recorder.new(shape.budget, [], Options { checkpoint_every, replay_percent })
   var model = plain.Recorder.new(shape.budget, checkpoint_every, replay_percent, 0)
   for move in transcript(shape, seed)[1..] {
-    expect is_accepted(edit recorder, move) == model.record(move.input, move.draws, move.state.size)
+    is_accepted = model.record(move.input, move.draws, move.state.size)
+    expect offer(edit recorder, move)?.needed == if is_accepted { none } else { model.needed() }
 
     bytes = recorder.report()
     report = Report.read(bytes)
@@ -94,7 +96,7 @@ test "every retained move has its input and draws, and a seek gives its exact st
   played = transcript(shape, seed)
   var recorder = Recorder.new(shape.budget, [], Options { checkpoint_every, replay_percent })
   for now in 1..played.size {
-    _ = is_accepted(edit recorder, played[now])
+    _ = offer(edit recorder, played[now])
     if now % 80 != 0 { continue }
 
     bytes = recorder.report()
@@ -122,7 +124,7 @@ test "the newest checkpoint stays, and thinning only leaves gaps that are short 
   var ever_taken: List<Int> = [0]
   for move in transcript(shape, seed)[1..] {
     was_refused = recorder.last_move() < recorder.moves_played
-    _ = is_accepted(edit recorder, move)
+    _ = offer(edit recorder, move)
     bytes = recorder.report()
     kept = checkpoint_moves(Report.read(bytes))
     expect was_refused or kept.has(try ever_taken.last())
@@ -139,7 +141,7 @@ test "the newest checkpoint stays, and thinning only leaves gaps that are short 
 // Returns the recorder as the session leaves it.
 pub fn recorded(played: [Played], shape: Shape, options: Options) -> Recorder {
   var recorder = Recorder.new(shape.budget, played[0].state, options)
-  for move in played[1..] { _ = is_accepted(edit recorder, move) }
+  for move in played[1..] { _ = offer(edit recorder, move) }
   recorder
 }
 
