@@ -64,3 +64,28 @@ test "the named budget counts the input of a move that starts a history, or fail
   recorder.record(zeros(7000), [], zeros(100))
   expect recorder.record(zeros(5000), [], zeros(100)) fails NoRoom { needed: 35_035 }
 }
+
+test "a budget that leaves no room for later checkpoints is refused at the start" {
+  expect Recorder.new(each(1000, 4096, 5011), zeros(2000)) fails NoRoom { needed: 10_000 }
+}
+
+test "the least budget that starts takes small moves for good" {
+  var recorder = Recorder.new(5012, zeros(2000))
+  expect play_small_moves(edit recorder, 10_000, 2000) succeeds
+}
+
+test "an empty state needs 512 bytes, which take moves of 64 bytes for good" {
+  for budget in [0, 511] {
+    expect Recorder.new(budget, []) fails NoRoom { needed: 2048 }
+  }
+
+  var recorder = Recorder.new(512, [])
+  input = zeros(58)
+  for _ in 0..10_000 { expect recorder.record(input, [], []) succeeds }
+}
+
+test "a fraction of a byte counts toward the least budget" {
+  (state_size, least) = each((1, 515), (2, 517), (3, 519), (4, 521))
+  expect Recorder.new(least - 1, zeros(state_size)) fails NoRoom { needed: 2048 }
+  expect Recorder.new(least, zeros(state_size)) succeeds
+}
