@@ -41,13 +41,16 @@ pub type Recorder {
   claim max(@moves_played, @history.bytes_logged()) <= moves.turns_bytes(@played).size
   claim is_sure_budget(sure_budget(@largest_size), @played)
 
-  // While the moves are small, half of the pool can be cleared for the next move and its state.
-  claim if are_small(@played, @budget) {
+  // There's room for two checkpoints of the starting state's size, and a move between them.
+  claim with_overhead(2 * @played[0].state.size + 64) <= @budget
+
+  // In a small or steady play, half of the pool can be cleared for the next move and its state.
+  claim if are_sure_to_fit(@played, @budget) {
     @history.last_move == @moves_played and 2 * @history.pinned_with(0) <= @history.capacity()
   }
 
   // So no checkpoint is late.
-  claim if are_small(@played, @budget) {
+  claim if are_sure_to_fit(@played, @budget) {
     @history.longest_wait <= @checkpoint_every
       and @moves_played - @history.newest_checkpoint() < @checkpoint_every
   }
@@ -110,7 +113,7 @@ pub fn Recorder.record(edit self, input: [u8], draws: [u64], state: [u8]) fails 
 
   claim @played == old @played + [Turn { input, draws, state }]
   claim @budget == old @budget and @options() == (old self).options()
-  claim if are_small(@played, @budget) { succeeds }
+  claim if are_sure_to_fit(@played, @budget) { succeeds }
   claim @moves_played == old @moves_played + 1
   claim if succeeds { @last_move() == @moves_played } else { identical(@history, old @history) }
 
@@ -236,6 +239,18 @@ pub spec fn are_small(played: [Turn], budget: Int) -> Bool {
   budget >= 2048 and every turn in played {
     turn.bytes().size <= budget / 5 and turn.state.size <= budget / 5
   }
+}
+
+// Whether no state is larger than the starting one, and no move takes over 64 bytes.
+spec fn are_steady(played: [Turn]) -> Bool {
+  every turn in played {
+    turn.bytes().size <= 64 and turn.state.size <= played[0].state.size
+  }
+}
+
+// The plays in which a recorder that has started refuses nothing.
+spec fn are_sure_to_fit(played: [Turn], budget: Int) -> Bool {
+  are_small(played, budget) or are_steady(played)
 }
 
 // Whether this is the least budget in which the play is small.
