@@ -4,9 +4,8 @@
 - SPEC.md doesn't say what happens to a move that could only be kept by giving up the newest
   checkpoint. Here it's refused, and the history stays as it was, so it can still be exported. The
   next move starts a new history from its own state, since the old one would have a hole. So a game
-  that only logs the refusal loses all of its earlier play. With a state of 45% of a 4 KiB budget,
-  that happens every 230 moves or so. Should the recorder instead stop, and keep the old history
-  until the game asks for a new one? Should `Recorder.new` refuse a budget too small for two states?
+  that only logs the refusal loses all of its earlier play. Should the recorder instead stop, and
+  keep the old history until the game asks for a new one?
 - SPEC.md doesn't say how to choose between thinning and dropping. Here a checkpoint is thinned if
   the stretch that this leaves is short for its age, and otherwise the oldest stretch is dropped.
 - Should a checkpoint be taken whatever it costs in play? Here it is, if it fits. In a budget of
@@ -25,6 +24,8 @@
 7. A damaged report is refused, and never crashes the program that reads it.
 8. If I record the same play again with the budget that a refusal named, and any options, nothing is
    refused up to and including that call.
+9. Once my recorder has started, it refuses nothing, so long as no state is larger than the starting
+   one and no encoded move is over 64 bytes.
 
 ## Other rules
 - A checkpoint is taken early once the newest one and the moves since fill over half of the budget.

@@ -58,7 +58,7 @@ numbers from the report.
 
 | Call | What it does |
 |-|-|
-| `Recorder.new(budget, state, options)` | Allocates up to `budget` bytes, once. `options` may be left out. |
+| `Recorder.new(budget, state, options)` | Allocates up to `budget` bytes, once, or fails with `NoRoom`. `options` may be left out. |
 | `recorder.record(input, draws, state)` | Records a move, given the state after it. It takes checkpoints as they fall due. |
 | `recorder.report(since: move)` | Exports the history in fewer bytes than the budget. `since` is optional, and leaves out what isn't needed from that move on. |
 | `Report.read(bytes)` | Checks a report, or fails with `BadReport`. The format is in src/reports.stet. |
@@ -80,13 +80,19 @@ Moves and checkpoints share one pool of linked 64-byte chunks. A checkpoint is t
 The demo ends with checkpoints from 584, 392, 296, 264, 232 … 40 and 8 moves ago. Thinning needs
 room to work, so allow for twenty states or more.
 
-`record` fails with `NoRoom` if a move doesn't fit beside the newest checkpoint and the moves since.
-The history can still be exported then, and the next move starts a new one. With a budget of 2 KiB
-or more, that doesn't happen unless a state or a move takes over a fifth of it.
+## Choosing a budget
+The *sure budget* is five times the largest state or encoded move, or 2,048 bytes if that's more.
+With that or more, nothing is refused. An encoded move is its input, its draws at seven bits to a
+byte, and six bytes or so more (src/moves.stet). A smaller budget may do, or may fail with `NoRoom`:
 
-So the *sure budget* is five times the largest state or encoded move, or 2,048 if that's more. A
-refusal's `needed` is the sure budget for the play so far. It counts the starting state and every
-call, even one that was refused or has left the history. A smaller budget may happen to do.
+- `Recorder.new` fails if the budget is less than 512 bytes plus two and a quarter times the
+  starting state's size. Once a recorder has started, it refuses nothing so long as no state is
+  larger than the starting one, and no encoded move is over 64 bytes.
+- `record` fails if a move doesn't fit beside the newest checkpoint and the moves since. The history
+  can still be exported then, and the next move starts a new one.
+
+A refusal's `needed` is the sure budget for the play so far. It counts the starting state and every
+call, even one that was refused or has left the history.
 
 With a state of 100 bytes, recording a move takes about 50 ns, whether the budget is 64 KiB or
 64 MiB. Those hold about 5,000 and 5.6 million small moves. test/long_play.stet prints these figures.
@@ -98,7 +104,8 @@ takes about seven times its size again.
 ## What's proved
 These hold for any budget, options and play, short of running out of memory. They take the claims of
 Stet's own libraries as given. A *small* play is one with a budget of 2 KiB or more, in which no
-state or encoded move has taken over a fifth of it.
+state or encoded move has taken over a fifth of it. In a *steady* play, whatever its budget, no
+state has been larger than the starting one, and no encoded move over 64 bytes.
 
 **Recording** (src/recorder.stet, src/history.stet and src/chunks.stet)
 - Each chunk is in just one chain or is free, and none is lost. A kept checkpoint or move keeps its
@@ -109,7 +116,9 @@ state or encoded move has taken over a fifth of it.
 - A checkpoint is only thinned, or a stretch dropped, while too few chunks are free for what's being
   added. A stretch is only dropped if no checkpoint may be thinned.
 - A refused move leaves the history as it was, and the next history starts after that move. In a
-  small play, no move is refused.
+  small or steady play, no move is refused and no checkpoint is late.
+- `Recorder.new` fails exactly when the budget is less than 512 bytes plus two and a quarter times
+  the starting state's size.
 - In any play, a move is only refused if the budget can't hold it beside the newest checkpoint and
   the moves since, or can't hold its state when it starts a new history. A checkpoint is only late
   if it doesn't fit beside those, and only early once they fill over half of the budget. Each of

@@ -56,6 +56,8 @@ pub type Recorder {
   }
 
 // Allocates the whole budget, and takes `state` as the checkpoint of move 0.
+//
+// It fails if the budget is less than 512 bytes plus two and a quarter times the state's size.
 pub fn Recorder.new(budget: Budget, state: [u8], options: Options = Options {}) -> Recorder
     fails NoRoom {
   claim never panics
@@ -68,14 +70,15 @@ pub fn Recorder.new(budget: Budget, state: [u8], options: Options = Options {}) 
   }
 
   claim if are_small([Turn { input: [], draws: [], state }], budget) { succeeds }
-  claim if fails { budget < with_overhead(state.size) }
+  claim fails == (4 * (budget - 512) < 9 * state.size)
   claim if fails NoRoom(refusal) {
     budget < refusal.needed
       and is_sure_budget(refusal.needed, [Turn { input: [], draws: [], state }])
   }
 
+  if budget < least_budget(state.size) { fail NoRoom { needed: sure_budget(state.size) } }
+
   capacity = budget / chunks.chunk_cost
-  check_room(history.chunks_to_start(state.size), capacity, state.size)
   Recorder {
     history: History.new(u32(capacity), options.replay_percent, state),
     checkpoint_every: options.checkpoint_every,
@@ -209,6 +212,9 @@ fn is_checkpoint_due(kept: History, interval: Interval, pinned: Size) -> Bool {
 fn check_room(needed_chunks: Size, capacity: Size, largest_size: Size) fails NoRoom {
   if needed_chunks > capacity { fail NoRoom { needed: sure_budget(largest_size) } }
 }
+
+// The newest checkpoint stays until the next is complete, so play only goes on with room for both.
+fn least_budget(state_size: Size) -> Int { 512 + 2 * state_size + state_size.ceil_div(4) }
 
 // A budget that refuses nothing, so long as no state or encoded move is larger than this.
 fn sure_budget(largest_size: Size) -> Int { max(5 * largest_size, 2048) }

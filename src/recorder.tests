@@ -6,8 +6,8 @@ fn Recorder.checkpoint_moves(self) -> List<Int> {
 }
 
 test "a budget that's too small says what would do" {
-  expect Recorder.new(each(0, 271), zeros(100)) fails NoRoom { needed: 2048 }
-  expect Recorder.new(272, zeros(100)).checkpoint_moves() == [0]
+  expect Recorder.new(each(0, 271, 736), zeros(100)) fails NoRoom { needed: 2048 }
+  expect Recorder.new(737, zeros(100)).checkpoint_moves() == [0]
 }
 
 test "checkpoints are taken at the interval" {
@@ -46,11 +46,26 @@ test "a refused move leaves the report as it was, and the next move starts a new
   expect report.last_move() == 5 and (try report.move(5)).input == "five"
 }
 
+// Its next move starts a history, whose state may be larger than `Recorder.new` would allow.
+fn after_a_refusal(budget: Budget) -> Recorder {
+  var recorder = Recorder.new(budget, [])
+  expect recorder.record(zeros(700), [], []) fails NoRoom { needed: 3535 }
+  recorder
+}
+
+test "a new history's state can take every chunk, and no more" {
+  var short = after_a_refusal(679), exact = after_a_refusal(680)
+  expect short.record([], [], zeros(500)) fails NoRoom { needed: 3535 }
+  exact.record([], [], zeros(500))
+  expect short.checkpoint_moves() == [0] and exact.checkpoint_moves() == [2]
+}
+
 test "a state that takes most of the budget keeps its checkpoint until a move is refused" {
-  var recorder = Recorder.new(680, zeros(500))
+  var recorder = after_a_refusal(680)
+  recorder.record([], [], zeros(500))
   for _ in 0..10 { recorder.record([], [], zeros(500)) }
-  expect recorder.record([], [], zeros(500)) fails NoRoom { needed: 2500 }
-  expect recorder.checkpoint_moves() == [0] and recorder.last_move() == 10
+  expect recorder.record([], [], zeros(500)) fails NoRoom { needed: 3535 }
+  expect recorder.checkpoint_moves() == [2] and recorder.last_move() == 12
 }
 
 type SmallBudget = Int where 2048 <= it <= 8192
