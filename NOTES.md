@@ -18,7 +18,8 @@
 1. My report begins with a complete checkpoint, and no input or draw is missing after it.
 2. If my game is deterministic, seeking to any move in the report gives exactly the state it had.
 3. The newest checkpoint is never thinned away.
-4. The recorder takes its budget once, and never takes more, however long I play.
+4. The recorder takes its budget once, and never takes more, however long I play, apart from a few
+   fixed fields.
 5. Recent moments stay quick to reach: thinning only slows a seek in proportion to its age.
 6. If a rerun differs, I'm told the first move at which it does.
 7. A damaged report is refused, and never crashes the program that reads it.

@@ -98,8 +98,8 @@ With a state of 100 bytes, recording a move takes about 50 ns, whether the budge
 64 MiB. Those hold about 5,000 and 5.6 million small moves. test/long_play.stet prints these figures.
 Making room is slower at a low `replay_percent`: with both options at 1, a move takes about 600 ns.
 
-The budget doesn't cover reports. Exporting one allocates its bytes, and reading one of tiny moves
-takes about seven times its size again.
+The budget covers all of the recorder but a few fixed fields. It doesn't cover reports. Exporting
+one allocates its bytes, and reading one of tiny moves takes about seven times its size again.
 
 ## What's proved
 These hold for any budget, options and play, short of running out of memory. They take the claims of
@@ -165,8 +165,9 @@ once.
   sessions compare them with those of a plain recorder.
 - How quick a seek is in a play that isn't small. The same sessions check that.
 - That those checks on a report catch damage, and that the format is the one that's documented.
-- That the recorder's memory stays within its budget. Its chunks are proved to, and the rest was
-  measured by hand.
+- That `Recorder.new` allocates no more than its budget. Its chunks are proved to fit, and
+  tests/memory.tests counts every byte that it asks for. On Linux, test/peak_memory.stet checks that
+  over 10 million moves, a program peaks at most 68 MiB higher with 64 MiB than with 4 KiB.
 
 The sessions also check what's proved against a full transcript, with seeks in any order, reports
 since any move, and builds that have bugs in known moves.
