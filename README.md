@@ -54,7 +54,8 @@ demo/ has a gem puzzle with a rare bug, which it tracks down from a report. Buil
 Moves count from 1, and move 0 is the starting state. Inputs and states are bytes in any format.
 The same state has to give the same bytes, and whatever changes it has to be recorded as a move,
 even a timer or a new level. Leave the random generator out of the state, since a replay takes its
-numbers from the report.
+numbers from the report. A move is recorded once it's finished, so a report doesn't have the move
+during which a game crashed.
 
 | Call | What it does |
 |-|-|
@@ -88,11 +89,13 @@ byte, and six bytes or so more (src/moves.stet). A smaller budget may do, or may
 - `Recorder.new` fails if the budget is less than 512 bytes plus two and a quarter times the
   starting state's size. Once a recorder has started, it refuses nothing so long as no state is
   larger than the starting one, and no encoded move is over 64 bytes.
-- `record` fails if a move doesn't fit beside the newest checkpoint and the moves since. The history
-  can still be exported then, and the next move starts a new one.
+- `record` fails if a move doesn't fit beside the newest checkpoint and the moves since.
 
 A refusal's `needed` is the sure budget for the play so far. It counts the starting state and every
 call, even one that was refused or has left the history.
+
+After a refusal, the next move starts a new history, since recent play matters most. **A game that
+wants the old history has to export it, with `report`, before it calls `record` again.**
 
 With a state of 100 bytes, recording a move takes about 50 ns, whether the budget is 64 KiB or
 64 MiB. Those hold about 5,000 and 5.6 million small moves. test/long_play.stet prints these figures.
