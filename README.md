@@ -11,7 +11,7 @@ import games/retrace { Draws, Game, NoRoom, Recorder, Replayer, Report }
 // A move turns a dial by the player's input times a roll of a die.
 data Dial { angle: u8 = 0 }
 
-fn Dial.turn(edit self, steps: u8, roll: Int) { @angle = u8.wrap(@angle + steps * roll) }
+fn Dial.turn(edit self, steps: u8, roll: Int) { @angle = @angle +% steps *% u8.wrap(roll) }
 
 Dial is Game {
   fn save(self, edit out: List<u8>) { out.push(@angle) }
@@ -68,6 +68,10 @@ during which a game crashed.
 | `replayer.seek(n)` | Puts `replayer.game` in its state after move n, or fails with `NotRetained` or `Divergence`. |
 | `replayer.first_divergence()` | Reruns everything, and returns the first move whose state or draws differ, and how. |
 
+A program that has `must not panic` can't call `Recorder.new`, `record` or `report`, since that line
+also rejects the guards and `panic` calls inside this package. Use `must only panic explicitly`
+instead. Your own guards are still proved, and "What's proved" gives the recorder's one panic.
+
 ## What's kept
 Moves and checkpoints share one pool of linked 64-byte chunks. A checkpoint is taken after each
 `checkpoint_every` moves (an option, 32 by default). When the pool is full, the recorder:
@@ -97,9 +101,10 @@ call, even one that was refused or has left the history.
 After a refusal, the next move starts a new history, since recent play matters most. **A game that
 wants the old history has to export it, with `report`, before it calls `record` again.**
 
-With a state of 100 bytes, recording a move takes about 50 ns, whether the budget is 64 KiB or
-64 MiB. Those hold about 5,000 and 5.6 million small moves. test/long_play.stet prints these figures.
-Making room is slower at a low `replay_percent`: with both options at 1, a move takes about 600 ns.
+Times depend on the machine. With a state of 100 bytes, recording a move has taken from 50 to 115 ns,
+whether the budget is 64 KiB or 64 MiB. Those hold about 5,000 and 5.6 million small moves.
+test/long_play.stet prints these figures for your machine. Making room is slower at a low
+`replay_percent`: with both options at 1, a move has taken from 600 to 2,600 ns.
 
 The budget covers all of the recorder but a few fixed fields. It doesn't cover reports. Exporting
 one allocates its bytes, and reading one of tiny moves takes about seven times its size again.

@@ -13,10 +13,12 @@ stet add "$package" games/retrace
 rm -f src/main.tests
 
 # The example's game is made as awkward as a Game may be: it can't be copied, and saving it logs.
+# The program also gets the `must` line that the README advises.
+printf 'must only panic explicitly\n\n' > src/main.stet
 sed -n '/^```stet$/,/^```$/p' "$package/README.md" | sed \
   -e '/^```/d' \
   -e 's/^data Dial /unique type Dial /' \
-  -e 's/{ out.push(@angle) }$/{\n    Log.line("saving")\n    out.push(@angle)\n  }/' > src/main.stet
+  -e 's/{ out.push(@angle) }$/{\n    Log.line("saving")\n    out.push(@angle)\n  }/' >> src/main.stet
 grep -q '^unique type Dial' src/main.stet
 
 stet prove --thorough
