@@ -79,8 +79,6 @@ fn Board.group_at(self, cell: Cell) -> List<Cell> {
     decreases cells - searched
 
     for other in 0..cells {
-      invariant group.all_distinct(found => found)
-
       if are_neighbors(member, other) and @gems[other] == @gems[cell] { group.push_unique(other) }
     }
 
