@@ -13,6 +13,13 @@
    refused up to and including that call.
 9. Once my recorder has started, it refuses nothing, so long as no state is larger than the starting
    one and no encoded move is over 64 bytes.
+10. Wherever my journal is cut or damaged after its start, I recover exactly what was played up to
+    that entry, from a complete checkpoint, with nothing missing or invented. If its start is cut
+    or damaged, it's refused.
+11. No bytes can make recovery crash or hang.
+12. Journaling never changes what the recorder keeps, refuses or exports, and never makes it outgrow
+    its budget.
+13. An unfinished move is only run when I ask for that, and later seeks are still exact.
 
 ## Other rules
 - A checkpoint is taken early once the newest one and the moves since fill over half of the budget.
@@ -24,3 +31,12 @@
   moves beyond a divergence.
 - A report whose `since` is before the history has all of it, and one whose `since` is after it
   starts at the newest checkpoint.
+- A journal's start is smaller than the budget. An entry allocates nothing if my buffer has room.
+- An announced move is unfinished until I record it, cancel it or announce another. Only recording
+  takes a move number, and its entry has what I recorded, even if the recorder refused it.
+- A fresh journal can't be started while a move is unfinished or the latest move stands refused.
+  Otherwise one is due once the entries since the last start total the budget.
+- A move that I record without taking its entry ends the journal, which would have a hole. I'm told
+  so when I next announce a move or ask for a move's entry. That move is still recorded.
+- As with any move, an unfinished one only counts as wanting more draws, or meeting one out of
+  range, if my game's `replay` fails with that.
