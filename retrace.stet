@@ -2,6 +2,7 @@
 
 pub module
 
+import ./src/journals
 import ./src/moves
 import ./src/recorder
 import ./src/replay
@@ -15,10 +16,13 @@ pub type Options = recorder.Options
 pub type Interval = recorder.Interval
 pub type ReplayPercent = thinning.ReplayPercent
 pub type NoRoom = recorder.NoRoom
+pub type CannotStart = recorder.CannotStart
 
 // On the developer's machine.
 pub type Report = reports.Report
 pub type BadReport = reports.BadReport
+pub type Recovery = journals.Recovery
+pub type BadJournal = journals.BadJournal
 pub type Checkpoint = reports.Checkpoint
 pub type Move = moves.Move
 pub trait Game = replay.Game

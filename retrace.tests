@@ -5,4 +5,9 @@ test "each failure explains itself" {
   expect "{BadReport.not_a_report}" == "this isn't a report"
   expect "{BadReport.unknown_version(2)}" == "the report has version 2, and only 1 can be read"
   expect "{BadReport.damaged}" == "the report is damaged or incomplete"
+  expect "{CannotStart.move_was_refused}"
+    == "a journal can't be started while the latest move stands refused"
+  expect "{BadJournal.not_a_journal}" == "this isn't a journal"
+  expect "{BadJournal.unknown_version(2)}" == "the journal has version 2, and only 1 can be read"
+  expect "{BadJournal.damaged_start}" == "the journal's start is damaged or incomplete"
 }

@@ -2,6 +2,7 @@
 
 import ./chunks
 import ./history { History }
+import ./journals
 import ./moves { NewMove, Turn }
 import ./reports { Report }
 import ./thinning { ReplayPercent }
@@ -20,6 +21,17 @@ pub data NoRoom { needed: Int }
 NoRoom is Shown {
   fn text(self) -> Text {
     "the recorder has no room: a budget of {@needed} bytes is enough for the play so far"
+  }
+}
+
+// Why a journal can't be started now. Its start would lack that move.
+pub type CannotStart = | move_was_refused
+
+CannotStart is Shown {
+  fn text(self) -> Text {
+    match self {
+      :move_was_refused => "a journal can't be started while the latest move stands refused"
+    }
   }
 }
 
@@ -202,6 +214,14 @@ pub fn Recorder.report(self, since: Int = 0) -> List<u8> {
   }
 
   @history.report(since)
+}
+
+// Starts a journal, and returns its start, which holds the whole history in fewer bytes than the
+// budget.
+pub fn Recorder.start_journal(self) -> List<u8> fails CannotStart {
+  if @last_move() < @moves_played { fail :move_was_refused }
+
+  journals.start(@report())
 }
 
 // Large moves bring a checkpoint forward, to be taken while there's still room for it.
