@@ -17,6 +17,7 @@ pub type Interval = recorder.Interval
 pub type ReplayPercent = thinning.ReplayPercent
 pub type NoRoom = recorder.NoRoom
 pub type CannotStart = recorder.CannotStart
+pub type NoJournal = recorder.NoJournal
 
 // On the developer's machine.
 pub type Report = reports.Report

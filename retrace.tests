@@ -7,6 +7,7 @@ test "each failure explains itself" {
   expect "{BadReport.damaged}" == "the report is damaged or incomplete"
   expect "{CannotStart.move_was_refused}"
     == "a journal can't be started while the latest move stands refused"
+  expect "{NoJournal {}}" == "the recorder has no journal: one has to be started"
   expect "{BadJournal.not_a_journal}" == "this isn't a journal"
   expect "{BadJournal.unknown_version(2)}" == "the journal has version 2, and only 1 can be read"
   expect "{BadJournal.damaged_start}" == "the journal's start is damaged or incomplete"

@@ -1,26 +1,41 @@
-// The journal that a game appends to a file as it plays. It begins with a start:
+// The journal that a game appends to a file as it plays:
 //
 //   5 bytes  "RTRJ", and the format's version, which is 1
-//   frame    a report of the whole retained history (reports.stet)
+//   frame    a report of the whole retained history (reports.stet), which ends the journal's start
+//   frames   one for each entry
 //
 // A frame is:
 //
 //   varint, bytes  the size of its contents, and the contents
-//   4 bytes        the CRC-32C of the contents, lowest byte first
+//   4 bytes        the CRC-32C of the contents of every frame up to this one, lowest byte first
 //
-// The checksum isn't a report's CRC-32, since that's the same for all bytes that end with their
-// own. Every start would then have the same one.
+// So an entry only checks out in its own place, after its own start. The checksum isn't a report's
+// CRC-32, since that's the same for all bytes that end with their own, as every report does.
+//
+// An entry's contents are a byte for its kind, and then:
+//
+//   1  a recorded move    the move (moves.stet)
+//   2  with a checkpoint  the move, and the state after it
 
 import crc
 import cursor
 import leb128
+import ./moves { NewMove }
 import ./reports { Report }
 
 const magic = "RTRJ"
 const version: u8 = 1
 
-// Returns a journal's start. It's built around the report, since that may be too large to copy.
-pub fn start(take report: List<u8>) -> List<u8> {
+const move_kind: u8 = 1
+const checkpoint_kind: u8 = 2
+
+// ## Writing
+
+// What a recorder has to remember of its journal, to add to it.
+pub type Writer { checksum: u32 }
+
+// Returns a journal's start too. That's built around the report, which may be too large to copy.
+pub fn Writer.start(take report: List<u8>) -> (Writer, List<u8>) {
   var header = copy magic.bytes
   header.push(version)
   leb128.put(edit header, u64(report.size))
@@ -28,8 +43,36 @@ pub fn start(take report: List<u8>) -> List<u8> {
   checksum = crc.crc32c(0, report)
   report.replace_range(0, 0, header)
   report.put_le32(checksum)
-  report
+  (Writer { checksum }, report)
 }
+
+// `checkpoint` is the state after the move, if the recorder took that as a checkpoint.
+pub fn Writer.record(edit self, move: NewMove, checkpoint: [u8]?, edit out: List<u8>) {
+  kind = if checkpoint is none { move_kind } else { checkpoint_kind }
+  state = checkpoint else []
+  @put_entry(kind, move.encoded_size() + state.size, edit out, (edit fields) => {
+    move.put(edit fields)
+    fields.extend(state)
+  })
+}
+
+// Appends an entry whose fields are the `size` bytes that `put_fields` appends.
+fn Writer.put_entry(
+  edit self,
+  kind: u8,
+  size: Size,
+  edit out: List<u8>,
+  put_fields: fn(edit List<u8>),
+) {
+  leb128.put(edit out, u64(1 + size))
+  contents_at = out.size
+  out.push(kind)
+  put_fields(edit out)
+  @checksum = crc.crc32c(@checksum, out[contents_at..])
+  out.put_le32(@checksum)
+}
+
+// ## Recovering
 
 // What a journal's bytes hold. It borrows them, as a report does.
 pub data Recovery { report: Report, ignored_bytes: Size }
@@ -46,23 +89,44 @@ BadJournal is Shown {
   }
 }
 
+// It stops at the first entry that's cut short, damaged, out of its place or from another journal,
+// and ignores all from there on.
 pub fn Recovery.read(bytes: [u8]) -> Recovery fails BadJournal {
   if not bytes.starts_with(magic) { fail :not_a_journal }
   found = bytes.get(magic.size) else fail :damaged_start
   if found != version { fail :unknown_version(found) }
 
-  first = read_frame(bytes[magic.size + 1..]) else fail :damaged_start
-  report = Report.read(first.contents) catch _ { fail :damaged_start }
-  Recovery { report, ignored_bytes: first.rest.size }
+  var last = read_frame(bytes[magic.size + 1..], 0) else fail :damaged_start
+  var report = Report.read(last.contents) catch _ { fail :damaged_start }
+  while read_frame(last.rest, last.checksum) is some(next) {
+    if not add_entry(edit report, next.contents) { break }
+    last = next
+  }
+
+  Recovery { report, ignored_bytes: last.rest.size }
 }
 
 // A frame that has been checked, and the bytes after it.
-data Frame { contents: [u8], rest: [u8] }
+data Frame { contents: [u8], checksum: u32, rest: [u8] }
 
-fn read_frame(bytes: [u8]) -> Frame? {
+// `previous` is the checksum of the frame before.
+fn read_frame(bytes: [u8], previous: u32) -> Frame? {
   var reader = cursor.new(bytes)
   contents = reader.length_prefixed() catch _ { return none }
   checksum = reader.le32() catch _ { return none }
-  if checksum != crc.crc32c(0, contents) { return none }
-  Frame { contents, rest: reader.rest }
+  if checksum != crc.crc32c(previous, contents) { return none }
+  Frame { contents, checksum, rest: reader.rest }
+}
+
+// Returns false, and changes nothing, if no recorder could have written this entry here.
+fn add_entry(edit report: Report, contents: [u8]) -> Bool {
+  from contents
+
+  kind = contents.first() else return false
+  if kind != move_kind and kind != checkpoint_kind { return false }
+
+  var reader = cursor.new(contents[1..])
+  move = moves.read(edit reader) catch _ { return false }
+  if kind == checkpoint_kind { return report.add_move(move, reader.rest) }
+  reader.is_at_end() and report.add_move(move, none)
 }

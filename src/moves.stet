@@ -68,6 +68,14 @@ pub fn NewMove.write(self, edit pool: Pool, edit end: Place) {
   pool.extend(edit end, @fingerprint.le_bytes())
 }
 
+// Appends the same bytes to a list.
+pub fn NewMove.put(self, edit out: List<u8>) {
+  cursor.put_length_prefixed(edit out, @input)
+  leb128.put(edit out, u64(@draws.size))
+  for draw in @draws { leb128.put(edit out, draw) }
+  out.put_le32(@fingerprint)
+}
+
 pub fn read(edit reader: Cursor) -> Move fails cursor.Error {
   claim every turn: Turn {
     if (old reader.rest).starts_with(turn.bytes()) {

@@ -26,6 +26,10 @@ test "a move reads back, and has the size that was predicted" (
   bytes = encoded(written)
   expect bytes.size == written.encoded_size()
 
+  var listed = List<u8>()
+  written.put(edit listed)
+  expect listed == bytes
+
   var reader = cursor.new(bytes)
   move = read(edit reader)
   expect move.input == input and move.draws() == draws and move.fingerprint == fingerprint

@@ -2,7 +2,7 @@
 
 import ./chunks
 import ./history { History }
-import ./journals
+import ./journals { Writer }
 import ./moves { NewMove, Turn }
 import ./reports { Report }
 import ./thinning { ReplayPercent }
@@ -35,6 +35,13 @@ CannotStart is Shown {
   }
 }
 
+// No journal has been started, or a move has been recorded since without taking its entry.
+pub data NoJournal {}
+
+NoJournal is Shown {
+  fn text(self) -> Text { "the recorder has no journal: one has to be started" }
+}
+
 pub type Recorder {
   history: History,
   checkpoint_every: Interval,
@@ -42,6 +49,8 @@ pub type Recorder {
 
   // The size of the largest state or encoded move that it has been given, even if that wasn't kept.
   largest_size: Size,
+
+  journal: Writer? = none,
 
   // Every move that `record` was given, even if it was refused, after one for the starting state.
   pub readonly played: ProofOnly<List<Turn>>,
@@ -106,6 +115,8 @@ pub fn Recorder.new(budget: Budget, state: [u8], options: Options = Options {}) 
 // It fails if the move doesn't fit beside the newest checkpoint and the moves since. The history is
 // then as it was, and can still be exported. It can't be continued without a hole, so the next move
 // starts a new one.
+//
+// It ends any journal, which would have a hole too. `record_with_entry` carries one on.
 pub fn Recorder.record(edit self, input: [u8], draws: [u64], state: [u8]) fails NoRoom {
   spec continues = (old self).last_move() == old @moves_played
   spec newest = (old @history).newest_checkpoint()
@@ -160,6 +171,7 @@ pub fn Recorder.record(edit self, input: [u8], draws: [u64], state: [u8]) fails 
   @moves_played = Size.of(@moves_played + 1) else counters_are_full()
   @largest_size = max(@largest_size, max(size, state.size))
   @played = proof_only(@played + [Turn { input, draws, state }])
+  @journal = none
   if has_missed_a_move {
     check_room(history.chunks_to_start(state.size), @history.capacity(), @largest_size)
     @history.restart(@moves_played, state, @played)
@@ -217,11 +229,37 @@ pub fn Recorder.report(self, since: Int = 0) -> List<u8> {
 }
 
 // Starts a journal, and returns its start, which holds the whole history in fewer bytes than the
-// budget.
-pub fn Recorder.start_journal(self) -> List<u8> fails CannotStart {
+// budget. It replaces any journal before it.
+pub fn Recorder.start_journal(edit self) -> List<u8> fails CannotStart {
   if @last_move() < @moves_played { fail :move_was_refused }
 
-  journals.start(@report())
+  (writer, start) = Writer.start(@report())
+  @journal = writer
+  start
+}
+
+// Records a move just as `record` does, and appends its entry to `out`, even if it's refused. With
+// no journal, the move is still recorded.
+pub fn Recorder.record_with_entry(
+  edit self,
+  input: [u8],
+  draws: [u64],
+  state: [u8],
+  edit out: List<u8>,
+) fails NoRoom | NoJournal {
+  var writer = @journal else {
+    @record(input, draws, state)
+    fail NoJournal {}
+  }
+
+  var refusal: NoRoom? = none
+  @record(input, draws, state) catch no_room { refusal = no_room }
+
+  move = NewMove { input, draws, fingerprint: moves.fingerprint_of(state) }
+  checkpoint: [u8]? = if @history.newest_checkpoint() == @moves_played { state } else { none }
+  writer.record(move, checkpoint, edit out)
+  @journal = writer
+  if refusal is some(no_room) { fail no_room }
 }
 
 // Large moves bring a checkpoint forward, to be taken while there's still room for it.

@@ -93,6 +93,15 @@ pub fn Report.checkpoint_for(self, move: Int) -> Checkpoint? {
   @checkpoints[@checkpoints.partition_point(checkpoint => checkpoint.move <= move) - 1]
 }
 
+// Adds a move from a journal, with any checkpoint that was taken after it. Returns false if the
+// moves' numbers have run out.
+internal fn Report.add_move(edit self, take move: Move, take checkpoint: [u8]?) -> Bool {
+  number = Size.of(@last_move() + 1) else return false
+  @moves.push(move)
+  if checkpoint is some(state) { @checkpoints.push(Checkpoint { move: number, state }) }
+  true
+}
+
 // Returns what's between the header and the checksum.
 fn checked_body(bytes: [u8]) -> [u8] fails BadReport {
   claim if succeeds { is_intact(bytes) }
