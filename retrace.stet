@@ -18,12 +18,14 @@ pub type ReplayPercent = thinning.ReplayPercent
 pub type NoRoom = recorder.NoRoom
 pub type CannotStart = recorder.CannotStart
 pub type NoJournal = recorder.NoJournal
+pub type NoUnfinishedMove = reports.NoUnfinishedMove
 
 // On the developer's machine.
 pub type Report = reports.Report
 pub type BadReport = reports.BadReport
 pub type Recovery = journals.Recovery
 pub type BadJournal = journals.BadJournal
+pub type UnfinishedMove = reports.UnfinishedMove
 pub type Checkpoint = reports.Checkpoint
 pub type Move = moves.Move
 pub trait Game = replay.Game

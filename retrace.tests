@@ -7,6 +7,9 @@ test "each failure explains itself" {
   expect "{BadReport.damaged}" == "the report is damaged or incomplete"
   expect "{CannotStart.move_was_refused}"
     == "a journal can't be started while the latest move stands refused"
+  expect "{CannotStart.move_is_unfinished}"
+    == "a journal can't be started while a move is unfinished"
+  expect "{NoUnfinishedMove {}}" == "no move is unfinished"
   expect "{NoJournal {}}" == "the recorder has no journal: one has to be started"
   expect "{BadJournal.not_a_journal}" == "this isn't a journal"
   expect "{BadJournal.unknown_version(2)}" == "the journal has version 2, and only 1 can be read"

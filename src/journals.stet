@@ -14,25 +14,31 @@
 //
 // An entry's contents are a byte for its kind, and then:
 //
-//   1  a recorded move    the move (moves.stet)
-//   2  with a checkpoint  the move, and the state after it
+//   1  a recorded move        the move (moves.stet)
+//   2  one with a checkpoint  the move, and the state after it
+//   3  an announced move      its input
+//   4  a draw                 the number, as a varint
+//   5  a canceled move        nothing
 
 import crc
 import cursor
 import leb128
 import ./moves { NewMove }
-import ./reports { Report }
+import ./reports { NoUnfinishedMove, Report }
 
 const magic = "RTRJ"
 const version: u8 = 1
 
 const move_kind: u8 = 1
 const checkpoint_kind: u8 = 2
+const announce_kind: u8 = 3
+const draw_kind: u8 = 4
+const cancel_kind: u8 = 5
 
 // ## Writing
 
 // What a recorder has to remember of its journal, to add to it.
-pub type Writer { checksum: u32 }
+pub type Writer { checksum: u32, pub readonly is_move_unfinished: Bool = false }
 
 // Returns a journal's start too. That's built around the report, which may be too large to copy.
 pub fn Writer.start(take report: List<u8>) -> (Writer, List<u8>) {
@@ -54,6 +60,27 @@ pub fn Writer.record(edit self, move: NewMove, checkpoint: [u8]?, edit out: List
     move.put(edit fields)
     fields.extend(state)
   })
+
+  @is_move_unfinished = false
+}
+
+pub fn Writer.announce(edit self, input: [u8], edit out: List<u8>) {
+  @put_entry(announce_kind, input.size, edit out, (edit fields) => fields.extend(input))
+  @is_move_unfinished = true
+}
+
+pub fn Writer.draw(edit self, draw: u64, edit out: List<u8>) fails NoUnfinishedMove {
+  if not @is_move_unfinished { fail NoUnfinishedMove {} }
+
+  size = moves.varint_size(draw)
+  @put_entry(draw_kind, size, edit out, (edit fields) => leb128.put(edit fields, draw))
+}
+
+pub fn Writer.cancel(edit self, edit out: List<u8>) fails NoUnfinishedMove {
+  if not @is_move_unfinished { fail NoUnfinishedMove {} }
+
+  @put_entry(cancel_kind, 0, edit out, (edit _) => {})
+  @is_move_unfinished = false
 }
 
 // Appends an entry whose fields are the `size` bytes that `put_fields` appends.
@@ -123,10 +150,23 @@ fn add_entry(edit report: Report, contents: [u8]) -> Bool {
   from contents
 
   kind = contents.first() else return false
-  if kind != move_kind and kind != checkpoint_kind { return false }
-
-  var reader = cursor.new(contents[1..])
-  move = moves.read(edit reader) catch _ { return false }
-  if kind == checkpoint_kind { return report.add_move(move, reader.rest) }
-  reader.is_at_end() and report.add_move(move, none)
+  fields = contents[1..]
+  var reader = cursor.new(fields)
+  match kind {
+    journals.move_kind => {
+      move = moves.read(edit reader) catch _ { return false }
+      reader.is_at_end() and report.add_move(move, none)
+    }
+    journals.checkpoint_kind => {
+      move = moves.read(edit reader) catch _ { return false }
+      report.add_move(move, reader.rest)
+    }
+    journals.announce_kind => report.announce(fields)
+    journals.draw_kind => {
+      draw = reader.varint() catch _ { return false }
+      reader.is_at_end() and report.add_draw(draw)
+    }
+    journals.cancel_kind => fields.is_empty() and report.cancel()
+    else => false
+  }
 }

@@ -15,6 +15,21 @@ fn forged(frames: [List<u8>]) -> List<u8> {
 
 const move_x: List<u8> = [1, 1, 'x', 0, 9, 0, 0, 0]
 
+test "a journal, worked by hand" {
+  var (writer, bytes) = Writer.start(report_at(7))
+  move = NewMove { input: "x", draws: [], fingerprint: 9 }
+  writer.announce("x", edit bytes)
+  writer.draw(300, edit bytes)
+  writer.cancel(edit bytes)
+  writer.record(move, none, edit bytes)
+  writer.record(move, "B".bytes, edit bytes)
+
+  expect bytes[..6] == ['R', 'T', 'R', 'J', 1, 13]
+  expect bytes
+    == forged([report_at(7), [3, 'x'], [4, 0xac, 2], [5], move_x, [2, 1, 'x', 0, 9, 0, 0, 0, 'B']])
+  expect bytes.le32(bytes.size - 4) == 0x77df2c6b  // From a bitwise CRC-32C in Python.
+}
+
 test "a good checksum doesn't excuse a bad start" {
   expect Recovery.read(forged([copy "RTRC".bytes])) fails :damaged_start
 }
@@ -27,6 +42,8 @@ test "a good checksum doesn't excuse a bad entry" {
     [1, 1, 'x', 0, 9, 0, 0],  // The move is incomplete.
     [2, 1, 'x', 0, 9, 0, 0],
     [1, 1, 'x', 0, 9, 0, 0, 0, 'B'],  // There's a state, but no checkpoint.
+    [4, 5],                           // No move is unfinished.
+    [5],
   )
 
   bytes = forged([report_at(7), move_x, bad, move_x])
@@ -35,8 +52,17 @@ test "a good checksum doesn't excuse a bad entry" {
   expect recovery.ignored_bytes == bytes.size - forged([report_at(7), move_x]).size
 }
 
-test "recovery stops where the moves' numbers would overflow" {
-  bytes = forged([report_at(Size.largest() - 1), move_x, move_x])
+test "a draw or a cancel has to have just its own fields" {
+  bad: List<u8> = each([4], [4, 0x80], [4, 5, 6], [5, 0])
+  bytes = forged([report_at(7), [3, 'x'], bad])
   recovery = Recovery.read(bytes)
-  expect recovery.report.last_move() == Size.largest() and recovery.ignored_bytes == 13
+  expect recovery.report.unfinished == reports.UnfinishedMove { number: 8, input: "x", draws: [] }
+  expect recovery.ignored_bytes == bad.size + 5
+}
+
+test "recovery stops where the moves' numbers would overflow" {
+  next: List<u8> = each(move_x, [3, 'x'])
+  bytes = forged([report_at(Size.largest() - 1), move_x, next])
+  recovery = Recovery.read(bytes)
+  expect recovery.report.last_move() == Size.largest() and recovery.ignored_bytes == next.size + 5
 }

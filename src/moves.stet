@@ -135,7 +135,7 @@ fn read_draws(edit reader: Cursor) -> [u8] fails cursor.Error {
   rest[..rest.size - reader.remaining()]
 }
 
-fn varint_size(number: u64) -> Int {
+pub fn varint_size(number: u64) -> Int {
   claim result == leb128.encoding(Int(number)).size and 1 <= result <= leb128.max_size
 
   ((number | 1).bit_width() + 6) / 7

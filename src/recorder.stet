@@ -4,7 +4,7 @@ import ./chunks
 import ./history { History }
 import ./journals { Writer }
 import ./moves { NewMove, Turn }
-import ./reports { Report }
+import ./reports { NoUnfinishedMove, Report }
 import ./thinning { ReplayPercent }
 
 // A number of bytes. The upper limit lets chunks be numbered in 32 bits.
@@ -25,11 +25,12 @@ NoRoom is Shown {
 }
 
 // Why a journal can't be started now. Its start would lack that move.
-pub type CannotStart = | move_was_refused
+pub type CannotStart = move_is_unfinished | move_was_refused
 
 CannotStart is Shown {
   fn text(self) -> Text {
     match self {
+      :move_is_unfinished => "a journal can't be started while a move is unfinished"
       :move_was_refused => "a journal can't be started while the latest move stands refused"
     }
   }
@@ -231,11 +232,31 @@ pub fn Recorder.report(self, since: Int = 0) -> List<u8> {
 // Starts a journal, and returns its start, which holds the whole history in fewer bytes than the
 // budget. It replaces any journal before it.
 pub fn Recorder.start_journal(edit self) -> List<u8> fails CannotStart {
+  if @journal is some(writer) and writer.is_move_unfinished { fail :move_is_unfinished }
   if @last_move() < @moves_played { fail :move_was_refused }
 
   (writer, start) = Writer.start(@report())
   @journal = writer
   start
+}
+
+// Appends to `out` the entry for a move that's about to be made. That move is unfinished until it's
+// recorded or canceled, or another is announced.
+pub fn Recorder.announce(edit self, input: [u8], edit out: List<u8>) fails NoJournal {
+  edit writer = @journal else fail NoJournal {}
+  writer.announce(input, edit out)
+}
+
+// Appends the entry for a random number that the unfinished move has drawn.
+pub fn Recorder.announce_draw(edit self, draw: u64, edit out: List<u8>) fails NoUnfinishedMove {
+  edit writer = @journal else fail NoUnfinishedMove {}
+  writer.draw(draw, edit out)
+}
+
+// Appends the entry that takes back the unfinished move.
+pub fn Recorder.cancel(edit self, edit out: List<u8>) fails NoUnfinishedMove {
+  edit writer = @journal else fail NoUnfinishedMove {}
+  writer.cancel(edit out)
 }
 
 // Records a move just as `record` does, and appends its entry to `out`, even if it's refused. With

@@ -23,8 +23,23 @@ const checksum_size = 4
 // A copy of the state after a move. Move 0 stands for the start of play.
 pub data Checkpoint { move: Size, state: [u8] }
 
+// A move that was announced, and then neither recorded nor canceled. `draws` are those so far.
+pub data UnfinishedMove { number: Size, input: [u8], draws: List<u64> }
+
+pub data NoUnfinishedMove {}
+
+NoUnfinishedMove is Shown {
+  fn text(self) -> Text { "no move is unfinished" }
+}
+
 // A report that has been read and checked. It borrows the bytes that it was read from.
-pub type Report { pub readonly checkpoints: List<Checkpoint>, moves: List<Move> }
+pub type Report {
+  pub readonly checkpoints: List<Checkpoint>,
+  moves: List<Move>,
+
+  // The move after the last, which only a report that was recovered from a journal can have.
+  pub readonly unfinished: UnfinishedMove? = none,
+}
   claim @checkpoints.size > 0 and are_in_order(@checkpoints)
   claim @checkpoints[@checkpoints.size - 1].move <= @checkpoints[0].move + @moves.size
   claim @checkpoints[0].move + @moves.size <= Size.largest()
@@ -93,14 +108,29 @@ pub fn Report.checkpoint_for(self, move: Int) -> Checkpoint? {
   @checkpoints[@checkpoints.partition_point(checkpoint => checkpoint.move <= move) - 1]
 }
 
-// Adds a move from a journal, with any checkpoint that was taken after it. Returns false if the
-// moves' numbers have run out.
+// These four add a journal's entries. Each returns false, and changes nothing, if its entry can't
+// come next.
 internal fn Report.add_move(edit self, take move: Move, take checkpoint: [u8]?) -> Bool {
   number = Size.of(@last_move() + 1) else return false
   @moves.push(move)
   if checkpoint is some(state) { @checkpoints.push(Checkpoint { move: number, state }) }
+  @unfinished = none
   true
 }
+
+internal fn Report.announce(edit self, take input: [u8]) -> Bool {
+  number = Size.of(@last_move() + 1) else return false
+  @unfinished = UnfinishedMove { number, input, draws: [] }
+  true
+}
+
+internal fn Report.add_draw(edit self, draw: u64) -> Bool {
+  edit unfinished = @unfinished else return false
+  unfinished.draws.push(draw)
+  true
+}
+
+internal fn Report.cancel(edit self) -> Bool { @unfinished.take() is not none }
 
 // Returns what's between the header and the checksum.
 fn checked_body(bytes: [u8]) -> [u8] fails BadReport {

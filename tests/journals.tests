@@ -1,6 +1,8 @@
 // A journal of README.md's dial, through the package as a user sees it.
 
-import retrace { Draws, Game, NoJournal, NoRoom, Recorder, Recovery, Replayer, Report }
+import retrace {
+  Draws, Game, NoJournal, NoRoom, NoUnfinishedMove, Recorder, Recovery, Replayer, Report,
+}
 
 data Dial { angle: u8 = 0 }
 
@@ -20,19 +22,59 @@ Dial is Game {
   }
 }
 
-// A game, and the file that it appends its journal to.
-data Session { dial: Dial, recorder: Recorder, file: List<u8> }
+// A game, the file that it appends its journal to, and where the start and each entry end in that.
+data Session { dial: Dial, recorder: Recorder, file: List<u8>, ends: List<Size> }
 
 fn Session.new(angle: u8 = 0) -> Session {
   var recorder = Recorder.new(4096, [angle])
   file = recorder.start_journal()
-  Session { dial: Dial { angle }, recorder, file }
+  Session { dial: Dial { angle }, recorder, ends: [file.size], file }
 }
 
 // Records input 7 with the draw 3.
 fn Session.record(edit self) {
   @dial.turn(7, 3)
   @recorder.record_with_entry([7], [3], [@dial.angle], edit @file)
+  @ends.push(@file.size)
+}
+
+fn Session.announce(edit self, input: [u8], draws: [u64]) {
+  @recorder.announce(input, edit @file)
+  @ends.push(@file.size)
+  for draw in draws {
+    @recorder.announce_draw(draw, edit @file)
+    @ends.push(@file.size)
+  }
+}
+
+// Each plain move has three entries, so the one that records move n ends at `ends[3 * n]`.
+fn Session.play_plain(edit self, count: Size) {
+  for _ in 0..count {
+    @announce([7], [3])
+    @record()
+  }
+}
+
+fn crashed_in_move_41(angle: u8 = 0) -> Session {
+  var session = Session.new(angle)
+  session.play_plain(40)
+  session.announce([9], [5])
+  session
+}
+
+// The last move, and the unfinished one's number, input and draws.
+data Ending { last_move: Int, unfinished: (Int, List<u8>, List<u64>)? = none, ignored: Int = 0 }
+
+fn ending_of(file: [u8]) -> Ending {
+  recovery = Recovery.read(file)
+  expect recovery.report.first_move() == 0
+
+  var ending = Ending { last_move: recovery.report.last_move(), ignored: recovery.ignored_bytes }
+  if recovery.report.unfinished is some(move) {
+    ending.unfinished = (move.number, move.input, move.draws)
+  }
+
+  ending
 }
 
 fn moves_in(report: Report) -> (Int, Int) { (report.first_move(), report.last_move()) }
@@ -105,7 +147,8 @@ test "recorded moves are recovered, with the checkpoints that the recorder took"
 
 test "the journal carries on across a refused move" {
   var session = Session.new()
-  for _ in 0..10 { session.record() }
+  session.play_plain(10)
+  session.announce(zeros(5000), [])
   expect session.recorder.record_with_entry(
     zeros(5000),
     [],
@@ -113,7 +156,7 @@ test "the journal carries on across a refused move" {
     edit session.file,
   ) fails NoRoom { needed: 25_035 }
   expect session.recorder.start_journal() fails :move_was_refused
-  session.record()
+  session.play_plain(1)
   expect session.recorder.first_move() == 12 and session.recorder.last_move() == 12
 
   report = Recovery.read(session.file).report
@@ -128,11 +171,14 @@ test "the journal carries on across a refused move" {
 
 test "a move that's recorded without its entry ends the journal, and later ones are still kept" {
   var session = Session.new()
-  session.record()
+  session.play_plain(1)
+  session.announce([7], [3])
   before = copy session.file
 
   session.dial.turn(7, 3)
   session.recorder.record([7], [3], [session.dial.angle])
+  expect session.recorder.announce_draw(3, edit session.file) fails NoUnfinishedMove {}
+  expect session.announce([7], []) fails NoJournal {}
   expect session.record() fails NoJournal {}
   expect session.file == before and session.recorder.last_move() == 3
 
@@ -140,4 +186,86 @@ test "a move that's recorded without its entry ends the journal, and later ones 
   session.record()
   var replayer = Replayer.new(Recovery.read(session.file).report, Dial {})
   expect replayer.first_divergence() is none and angle_after(edit replayer, 4) == 84
+}
+
+test "the move during which the game crashed is recovered, with its input and draws" {
+  file = crashed_in_move_41().file
+  expect ending_of(file) == Ending { last_move: 40, unfinished: (41, [9], [5]) }
+  expect checkpoints_in(Recovery.read(file).report) == [0, 32]
+  expect ending_of(file + zeros(4096))
+    == Ending { last_move: 40, unfinished: (41, [9], [5]), ignored: 4096 }
+}
+
+test "a journal that's cut at any length gives just what its whole entries say" {
+  Session { file, ends, .. } = crashed_in_move_41()
+  for size in 0..ends[0] { expect Recovery.read(file[..size]) fails _ }
+  for size in ends[0]..=file.size {
+    entries = ends.count(end => end <= size) - 1
+    last_move = entries / 3
+    (input, draw) = if last_move < 40 { (u8(7), u64(3)) } else { (u8(9), u64(5)) }
+    var expected = Ending { last_move, ignored: size - ends[entries] }
+    if entries % 3 == 1 { expected.unfinished = (last_move + 1, [input], []) }
+    if entries % 3 == 2 { expected.unfinished = (last_move + 1, [input], [draw]) }
+    expect ending_of(file[..size]) == expected
+    expect checkpoints_in(Recovery.read(file[..size]).report).size == 1 + last_move / 32
+  }
+
+  expect ending_of(file[..file.size - 1])
+    == Ending { last_move: 40, unfinished: (41, [9], []), ignored: 6 }
+  expect ending_of(file[..ends[120] - 1])
+    == Ending { last_move: 39, unfinished: (40, [7], [3]), ignored: 13 }
+}
+
+test "recovery stops at an entry that has a bit flipped, is left out or comes twice" {
+  Session { file, ends, .. } = crashed_in_move_41()
+  (from, to) = (ends[59], ends[60])
+  in_move_20 = Ending { last_move: 19, unfinished: (20, [7], [3]), ignored: file.size - from }
+  for at in from..to {
+    for bit in 0..8 { expect ending_of(flipped(file, at, bit)) == in_move_20 }
+  }
+
+  expect ending_of(concat([file[..from], file[to..]]))
+    == Ending { ..in_move_20, ignored: file.size - to }
+  expect ending_of(concat([file[..to], file[from..]]))
+    == Ending { last_move: 20, ignored: file.size - from }
+}
+
+test "good entries don't excuse a flipped bit in the start" {
+  Session { file, ends, .. } = crashed_in_move_41()
+  for at in 0..ends[0] {
+    for bit in 0..8 { expect Recovery.read(flipped(file, at, bit)) fails _ }
+  }
+}
+
+test "entries from a journal with a different start are ignored" {
+  other = crashed_in_move_41(angle: 1)
+  entries = other.file[other.ends[0]..]
+  expect ending_of(concat([Session.new().file, entries]))
+    == Ending { last_move: 0, ignored: entries.size }
+}
+
+test "a move is unfinished until it's canceled, recorded or replaced" {
+  var session = Session.new()
+  session.announce([9], [5])
+  session.recorder.cancel(edit session.file)
+  expect ending_of(session.file) == Ending { last_move: 0 }
+
+  before = copy session.file
+  expect session.recorder.announce_draw(5, edit session.file) fails NoUnfinishedMove {}
+  expect session.recorder.cancel(edit session.file) fails NoUnfinishedMove {}
+  expect session.file == before
+
+  session.announce([9], [5])
+  session.record()
+  session.record()
+  expect ending_of(session.file) == Ending { last_move: 2 }
+  var replayer = Replayer.new(Recovery.read(session.file).report, Dial {})
+  expect angle_after(edit replayer, 1) == 21 and angle_after(edit replayer, 2) == 42
+
+  session.announce([9], [5, 2])
+  expect session.recorder.start_journal() fails :move_is_unfinished
+  expect ending_of(session.file) == Ending { last_move: 2, unfinished: (3, [9], [5, 2]) }
+
+  session.announce([8], [6])
+  expect ending_of(session.file) == Ending { last_move: 2, unfinished: (3, [8], [6]) }
 }
