@@ -38,10 +38,16 @@ const cancel_kind: u8 = 5
 // ## Writing
 
 // What a recorder has to remember of its journal, to add to it.
-pub type Writer { checksum: u32, pub readonly is_move_unfinished: Bool = false }
+pub type Writer {
+  checksum: u32,
+  pub readonly is_move_unfinished: Bool = false,
+
+  // How far the entries are from totaling the budget. It's 0 once they do.
+  pub readonly budget_left: Size,
+}
 
 // Returns a journal's start too. That's built around the report, which may be too large to copy.
-pub fn Writer.start(take report: List<u8>) -> (Writer, List<u8>) {
+pub fn Writer.start(take report: List<u8>, budget: Size) -> (Writer, List<u8>) {
   var header = copy magic.bytes
   header.push(version)
   leb128.put(edit header, u64(report.size))
@@ -49,7 +55,7 @@ pub fn Writer.start(take report: List<u8>) -> (Writer, List<u8>) {
   checksum = crc.crc32c(0, report)
   report.replace_range(0, 0, header)
   report.put_le32(checksum)
-  (Writer { checksum }, report)
+  (Writer { checksum, budget_left: budget }, report)
 }
 
 // `checkpoint` is the state after the move, if the recorder took that as a checkpoint.
@@ -91,12 +97,14 @@ fn Writer.put_entry(
   edit out: List<u8>,
   put_fields: fn(edit List<u8>),
 ) {
+  entry_at = out.size
   leb128.put(edit out, u64(1 + size))
   contents_at = out.size
   out.push(kind)
   put_fields(edit out)
   @checksum = crc.crc32c(@checksum, out[contents_at..])
   out.put_le32(@checksum)
+  @budget_left = max(@budget_left - (out.size - entry_at), 0)
 }
 
 // ## Recovering

@@ -16,7 +16,7 @@ fn forged(frames: [List<u8>]) -> List<u8> {
 const move_x: List<u8> = [1, 1, 'x', 0, 9, 0, 0, 0]
 
 test "a journal, worked by hand" {
-  var (writer, bytes) = Writer.start(report_at(7))
+  var (writer, bytes) = Writer.start(report_at(7), 4096)
   move = NewMove { input: "x", draws: [], fingerprint: 9 }
   writer.announce("x", edit bytes)
   writer.draw(300, edit bytes)

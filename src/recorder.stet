@@ -45,6 +45,7 @@ NoJournal is Shown {
 
 pub type Recorder {
   history: History,
+  pub readonly budget: Budget,
   checkpoint_every: Interval,
   pub readonly moves_played: Size,
 
@@ -55,7 +56,6 @@ pub type Recorder {
 
   // Every move that `record` was given, even if it was refused, after one for the starting state.
   pub readonly played: ProofOnly<List<Turn>>,
-  pub readonly budget: ProofOnly<Budget>,
 }
   claim @history.last_move <= @moves_played
   claim @played.size == @moves_played + 1 and @history.played.is_prefix_of(@played)
@@ -103,11 +103,11 @@ pub fn Recorder.new(budget: Budget, state: [u8], options: Options = Options {}) 
   capacity = budget / chunks.chunk_cost
   Recorder {
     history: History.new(u32(capacity), options.replay_percent, state),
+    budget,
     checkpoint_every: options.checkpoint_every,
     moves_played: 0,
     largest_size: state.size,
     played: proof_only([Turn { input: [], draws: [], state }]),
-    budget: proof_only(budget),
   }
 }
 
@@ -232,12 +232,16 @@ pub fn Recorder.report(self, since: Int = 0) -> List<u8> {
 // Starts a journal, and returns its start, which holds the whole history in fewer bytes than the
 // budget. It replaces any journal before it.
 pub fn Recorder.start_journal(edit self) -> List<u8> fails CannotStart {
-  if @journal is some(writer) and writer.is_move_unfinished { fail :move_is_unfinished }
-  if @last_move() < @moves_played { fail :move_was_refused }
+  if @why_no_start() is some(reason) { fail reason }
 
-  (writer, start) = Writer.start(@report())
+  (writer, start) = Writer.start(@report(), @budget)
   @journal = writer
   start
+}
+
+// Whether a fresh journal could be started, and this one's entries total the budget or more.
+pub fn Recorder.is_fresh_journal_due(self) -> Bool {
+  @journal is some(writer) and writer.budget_left == 0 and @why_no_start() is none
 }
 
 // Appends to `out` the entry for a move that's about to be made. That move is unfinished until it's
@@ -281,6 +285,11 @@ pub fn Recorder.record_with_entry(
   writer.record(move, checkpoint, edit out)
   @journal = writer
   if refusal is some(no_room) { fail no_room }
+}
+
+fn Recorder.why_no_start(self) -> CannotStart? {
+  if @journal is some(writer) and writer.is_move_unfinished { return :move_is_unfinished }
+  if @last_move() < @moves_played { :move_was_refused } else { none }
 }
 
 // Large moves bring a checkpoint forward, to be taken while there's still room for it.

@@ -155,6 +155,7 @@ test "the journal carries on across a refused move" {
     [210],
     edit session.file,
   ) fails NoRoom { needed: 25_035 }
+  expect not session.recorder.is_fresh_journal_due()
   expect session.recorder.start_journal() fails :move_was_refused
   session.play_plain(1)
   expect session.recorder.first_move() == 12 and session.recorder.last_move() == 12
@@ -165,8 +166,10 @@ test "the journal carries on across a refused move" {
   expect replayer.first_divergence() is none
   expect angle_after(edit replayer, 11) == 210 and angle_after(edit replayer, 12) == 231
 
+  expect session.recorder.is_fresh_journal_due()
   fresh = session.recorder.start_journal()
   expect moves_in(Recovery.read(fresh).report) == (12, 12)
+  expect not session.recorder.is_fresh_journal_due()
 }
 
 test "a move that's recorded without its entry ends the journal, and later ones are still kept" {
@@ -268,4 +271,24 @@ test "a move is unfinished until it's canceled, recorded or replaced" {
 
   session.announce([8], [6])
   expect ending_of(session.file) == Ending { last_move: 2, unfinished: (3, [8], [6]) }
+}
+
+test "a fresh journal is due from the very byte at which the entries total the budget" {
+  total = each(4095, 4096, 4097)
+  var session = Session.new()
+  session.announce(zeros(total - 13), [])
+  expect not session.recorder.is_fresh_journal_due()
+
+  session.recorder.cancel(edit session.file)
+  expect session.file.size - session.ends[0] == total
+  expect session.recorder.is_fresh_journal_due() == (total >= 4096)
+
+  session.announce([7], [])
+  expect not session.recorder.is_fresh_journal_due()
+}
+
+test "a fresh journal is never due for a game that has none" {
+  var recorder = Recorder.new(4096, [0])
+  for _ in 0..1000 { recorder.record([7], [3], [0]) }
+  expect not recorder.is_fresh_journal_due()
 }
