@@ -72,8 +72,12 @@ pub fn NewMove.write(self, edit pool: Pool, edit end: Place) {
 pub fn NewMove.put(self, edit out: List<u8>) {
   cursor.put_length_prefixed(edit out, @input)
   leb128.put(edit out, u64(@draws.size))
-  for draw in @draws { leb128.put(edit out, draw) }
+  put_draws(@draws, edit out)
   out.put_le32(@fingerprint)
+}
+
+pub fn put_draws(draws: [u64], edit out: List<u8>) {
+  for draw in draws { leb128.put(edit out, draw) }
 }
 
 pub fn read(edit reader: Cursor) -> Move fails cursor.Error {

@@ -6,7 +6,7 @@
 
 import leb128
 import ./moves { Move, Turn }
-import ./reports { Report }
+import ./reports { NoUnfinishedMove, Report }
 
 pub trait Game: Owned {
   // Appends the same bytes that the recorder was given for this state.
@@ -94,7 +94,8 @@ pub type Replayer<G: Game> {
   pub readonly report: Report,
   pub readonly game: G,
 
-  // The move whose state the game is in. It's none at first, and after a divergence.
+  // The move whose state the game is in. It's none at first, after a divergence, and after
+  // the unfinished move.
   pub readonly position: Size?,
 
   // Scratch space for the game's saved state.
@@ -167,6 +168,21 @@ pub fn Replayer.first_divergence(edit self) -> Divergence? {
   none
 }
 
+// Seeks to the last recorded move, and then gives the game the unfinished one, which may well crash
+// it. If the game survives, it's left as that move left it. The result is none if the move finished
+// with every draw used, and is otherwise :extra_draw, :unused_draw or :draw_out_of_range, or
+// whatever else the game's `replay` failed with.
+pub fn Replayer.run_unfinished(edit self) -> Difference? fails NoUnfinishedMove | Divergence {
+  move = @report.unfinished else fail NoUnfinishedMove {}
+  @seek(@report.last_move()) catch NotRetained(_) { panic("a report has its last move") }
+
+  // No recorded move has the state that this one leaves, so no later seek may build on it.
+  @position = none
+  var encoded = List<u8>()
+  moves.put_draws(move.draws, edit encoded)
+  @give(move.input, encoded)
+}
+
 fn Replayer.run_from_checkpoint(edit self, start: reports.Checkpoint, target: Size)
     fails Divergence {
   require @report.first_move() <= start.move <= target <= @report.last_move()
@@ -223,11 +239,18 @@ fn Replayer.load(edit self, state: [u8]) fails Difference {
 }
 
 fn Replayer.play(edit self, move: Move) fails Difference {
-  var draws = Draws { encoded: move.encoded_draws }
-  if @replay(move.input, edit draws) is some(failure) { fail failure }
-  if draws.at < draws.encoded.size { fail :unused_draw }
+  if @give(move.input, move.encoded_draws) is some(difference) { fail difference }
   @save()
   if moves.fingerprint_of(@saved) != move.fingerprint { fail :different_state }
+}
+
+// Has the game make a move, and returns how that went wrong, unless it used just these draws.
+fn Replayer.give(edit self, input: [u8], encoded_draws: [u8]) -> Difference? {
+  from constants
+
+  var draws = Draws { encoded: encoded_draws }
+  if @replay(input, edit draws) is some(failure) { return failure }
+  if draws.at < draws.encoded.size { :unused_draw } else { none }
 }
 
 // Has the game make a move, and returns its failure. This is where a Step is noted for the claims.

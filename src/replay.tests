@@ -1,3 +1,4 @@
+import ./journals { Recovery }
 import ./recorder { Options, Recorder }
 
 type Bug = miscounts | draws_twice | draws_nothing | draws_too_low | forgets_total | loads_nothing
@@ -131,4 +132,49 @@ test "a game that catches a draw's failure isn't blamed for it" {
   bytes = recording()
   var replayer = Replayer.new(Report.read(bytes), Drainer {})
   expect replayer.first_divergence() is none
+}
+
+// The same play up to `last_move`, and then an unfinished move with the input 100 and the draw 1.
+fn crashed_after(last_move: Int) -> List<u8> {
+  var kept = Recorder.new(4096, total_after(0).le_bytes(), Options { checkpoint_every: 10 })
+  var file = kept.start_journal()
+  for n in 1..=last_move {
+    kept.record_with_entry([u8(n)], [u64(n % 6)], total_after(n).le_bytes(), edit file)
+  }
+
+  kept.announce([100], edit file)
+  kept.announce_draw(1, edit file)
+  file
+}
+
+test "the unfinished move is run on the last recorded state, wherever the game was" {
+  file = crashed_after(25)
+  var replayer = Replayer.new(Recovery.read(file).report, Tally {})
+  for move in 0..=25 {
+    replayer.seek(move)
+    expect replayer.game.total == total_after(move)
+    expect replayer.run_unfinished() is none
+    expect replayer.game.total == total_after(25) + 101 and replayer.position is none
+  }
+}
+
+test "the unfinished move isn't run if the seek before it diverges" {
+  file = crashed_after(15)
+  var replayer = Replayer.new(Recovery.read(file).report, Tally { bug: :miscounts })
+  expect replayer.run_unfinished() fails Divergence { move: 13, difference: :different_state }
+  expect replayer.game.total == total_after(13) + 1 and replayer.game.moves_replayed == 3
+}
+
+test "with no unfinished move, asking to run it changes nothing" {
+  bytes = recording()
+  var replayer = Replayer.new(Report.read(bytes), Tally {})
+  replayer.seek(5)
+  expect replayer.run_unfinished() fails NoUnfinishedMove {}
+  expect replayer.position == 5 and replayer.game.moves_replayed == 5
+}
+
+test "an unfinished move that catches a draw's failure counts as finishing" {
+  file = crashed_after(3)
+  var replayer = Replayer.new(Recovery.read(file).report, Drainer {})
+  expect replayer.run_unfinished() is none
 }

@@ -1,7 +1,8 @@
 // A journal of README.md's dial, through the package as a user sees it.
 
 import retrace {
-  Draws, Game, NoJournal, NoRoom, NoUnfinishedMove, Recorder, Recovery, Replayer, Report,
+  Difference, Draws, Game, NoJournal, NoRoom, NotRetained, NoUnfinishedMove, Recorder, Recovery,
+  Replayer, Report,
 }
 
 data Dial { angle: u8 = 0 }
@@ -291,4 +292,36 @@ test "a fresh journal is never due for a game that has none" {
   var recorder = Recorder.new(4096, [0])
   for _ in 0..1000 { recorder.record([7], [3], [0]) }
   expect not recorder.is_fresh_journal_due()
+}
+
+test "the unfinished move is only run on request, and later seeks are still exact" {
+  file = crashed_in_move_41().file
+  var replayer = Replayer.new(Recovery.read(file).report, Dial {})
+  expect replayer.first_divergence() is none and replayer.game.angle == 72
+  expect angle_after(edit replayer, 40) == 72
+  expect replayer.seek(41) fails NotRetained { move: 41 }
+
+  for _ in 0..2 {
+    expect replayer.run_unfinished() is none and replayer.game.angle == 117
+  }
+
+  expect angle_after(edit replayer, 40) == 72
+}
+
+fn outcome_of(file: [u8]) -> (Difference?, u8) {
+  var replayer = Replayer.new(Recovery.read(file).report, Dial {})
+  outcome = replayer.run_unfinished()
+  (outcome, replayer.game.angle)
+}
+
+test "an unfinished move may want more draws, leave some unused, or meet one out of range" {
+  file = crashed_in_move_41().file
+  expect outcome_of(file[..file.size - 1]) == (:extra_draw, 72)
+
+  var session = Session.new()
+  session.play_plain(2)
+  session.announce([9], [5, 2])
+  expect outcome_of(session.file) == (:unused_draw, 87)
+  session.announce([8], [6])
+  expect outcome_of(session.file) == (:draw_out_of_range, 42)
 }
