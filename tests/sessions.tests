@@ -61,7 +61,7 @@ pub fn transcript(shape: Shape, seed: u64) -> List<Played> {
 }
 
 // Returns the refusal, if there is one.
-fn offer(edit recorder: Recorder, move: Played) -> NoRoom? {
+pub fn offer(edit recorder: Recorder, move: Played) -> NoRoom? {
   recorder.record(move.input, move.draws, move.state) catch NoRoom(refusal) { return refusal }
   none
 }
