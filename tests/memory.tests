@@ -23,3 +23,27 @@ test "the least budget for a state isn't exceeded, and nor is a large one" {
   (budget, state_size) = each((512, 0), (5012, 2000), (4096, 100), (64 << 20, 100))
   expect budget - 68 < allocated_by_new(budget, state_size, Options {}) <= budget
 }
+
+// This has every kind of entry: the second move takes a checkpoint, and the third is refused.
+fn journal_three_moves(edit recorder: Recorder, large: [u8], edit out: List<u8>) {
+  recorder.announce(large, edit out)
+  recorder.announce_draw(u64.max_value(), edit out)
+  recorder.cancel(edit out)
+  recorder.record_with_entry([7], [3, 300], [21], edit out)
+  recorder.record_with_entry([7], [3], [42], edit out)
+  recorder.record_with_entry(large, [3], [63], edit out) catch _ {}
+}
+
+test "an entry allocates nothing if the buffer has just enough room" {
+  var recorder = Recorder.new(4096, [0], Options { checkpoint_every: 2 })
+  _ = recorder.start_journal()
+  large = List.filled(5000, u8(0))
+
+  var rehearsal = copy recorder, entries = List<u8>()
+  journal_three_moves(edit rehearsal, large, edit entries)
+
+  var out = List<u8>()
+  out.reserve_exact(entries.size)
+  expect sim.bytes_allocated(() => journal_three_moves(edit recorder, large, edit out)) == 0
+  expect out == entries and recorder.last_move() == 2 and recorder.moves_played == 3
+}
