@@ -1,7 +1,8 @@
 # retrace
 Keeps a puzzle game's recent play reproducible, in a fixed amount of memory. The game hands each
 move to a `Recorder`. When a player says that the board went wrong, it exports a small report. A
-`Replayer` seeks to any move in that report, and finds the first at which a rerun differs.
+`Replayer` seeks to any move in that report, and finds the first at which a rerun differs. To replay
+a crash or a hang, the game also keeps a [journal](#surviving-a-crash).
 
 Add it with `stet add DIR games/retrace`, where DIR is this folder.
 
@@ -54,7 +55,7 @@ demo/ has a gem puzzle with a rare bug, which it tracks down from a report. Buil
 Moves count from 1, and move 0 is the starting state. Inputs and states are bytes in any format.
 The same state has to give the same bytes, and whatever changes it has to be recorded as a move,
 even a timer or a new level. Leave the random generator out of the state, since a replay takes its
-numbers from the report. A move is recorded once it's finished, so a report doesn't have the move
+numbers from the report. A move is recorded once it's finished, so only a journal has the move
 during which a game crashed.
 
 | Call | What it does |
@@ -71,6 +72,123 @@ during which a game crashed.
 A program that has `must not panic` can't call `Recorder.new`, `record` or `report`, since that line
 also rejects the guards and `panic` calls inside this package. Use `must only panic explicitly`
 instead. Your own guards are still proved, and "What's proved" gives the recorder's one panic.
+
+## Surviving a crash
+A journal is bytes that the game appends to a file as it plays. The package touches no file itself.
+This dial has a bug. Run the program with `play`, and it panics in move 1,001. Run it again with no
+argument, and it shows the dial before that move, and then panics in the same way.
+
+```stet
+import io
+import games/retrace { Draws, Game, NoRoom, Recorder, Recovery, Replayer }
+
+data Dial { angle: u8 = 0 }
+
+fn Dial.turn(edit self, steps: u8, roll: Int) {
+  if steps == 13 and roll == 4 { panic("the dial jammed") }
+  @angle = @angle +% steps *% u8.wrap(roll)
+}
+
+Dial is Game {
+  fn save(self, edit out: List<u8>) { out.push(@angle) }
+
+  fn load(edit self, state: [u8]) -> Bool {
+    [angle] = state else return false
+    @angle = angle
+    true
+  }
+
+  fn replay(edit self, input: [u8], edit draws: Draws) {
+    if input is [steps] { @turn(steps, draws.below(6)) }
+  }
+}
+
+// `io.save` writes another file, syncs it and renames it, so a crash leaves one whole journal or
+// the other. A file that was open before is still the old one, so this opens the new one.
+fn start_file(edit recorder: Recorder) -> io.File {
+  io.save("dial.journal", recorder.start_journal())
+  io.open_to_write("dial.journal")
+}
+
+// `add` has no buffer, so the entry outlasts a crash of the game.
+fn append(file: io.File, edit entry: List<u8>) {
+  file.add(entry)
+  entry.clear()
+}
+
+fn play() {
+  // The last run may have crashed, so its journal is kept.
+  if io.exists("dial.journal") { io.rename("dial.journal", "previous.journal") }
+
+  var dial = Dial {}, entry = List<u8>()
+  var recorder = Recorder.new(4096, [dial.angle])
+  var file = start_file(edit recorder)
+  for move in 1..=1001 {
+    steps: u8 = if move <= 1000 { 7 } else { 13 }
+    recorder.announce([steps], edit entry)
+    append(file, edit entry)
+
+    roll = if move <= 1000 { 3 } else { 4 }  // A real game would roll a die.
+    recorder.announce_draw(u64(roll), edit entry)
+    append(file, edit entry)
+
+    dial.turn(steps, roll)
+    recorder.record_with_entry([steps], [u64(roll)], [dial.angle], edit entry)
+      catch NoRoom(e) { Log.line("{e}") }
+    append(file, edit entry)  // Even a refused move has an entry.
+
+    if recorder.is_fresh_journal_due() {
+      file.close()
+      file = start_file(edit recorder)
+    }
+  }
+}
+
+fn investigate() {
+  bytes = io.read("dial.journal")
+  recovery = Recovery.read(bytes)
+  Console.print("{recovery.ignored_bytes} bytes were ignored.")
+
+  var replayer = Replayer.new(recovery.report, Dial {})
+  if replayer.first_divergence() is some(divergence) { Console.print("{divergence}") }
+  replayer.seek(replayer.report.last_move())
+  Console.print("After move {replayer.report.last_move()}, the dial was at {replayer.game.angle}.")
+
+  move = replayer.report.unfinished else return
+  input = move.input.map(byte => Int(byte))
+  Console.print("Move {move.number} had the input {input} and the draws {move.draws}.")
+  outcome = replayer.run_unfinished()
+  Console.print("The game survived: {outcome?.description else "the move finished"}.")
+}
+
+fn main() {
+  if Env.args() is ["play"] { play() } else { investigate() }
+}
+```
+
+| Call | What it does |
+|-|-|
+| `recorder.start_journal()` | Returns a journal's *start*, which holds the whole history in fewer bytes than the budget, and replaces any journal before it. It fails with `CannotStart` while a move is unfinished or the latest move stands refused. |
+| `recorder.announce(input, edit out)` | Announces a move, which is optional. It's *unfinished* until it's recorded or canceled, or another is announced. |
+| `recorder.announce_draw(draw, edit out)`, `recorder.cancel(edit out)` | Add a draw to the unfinished move, or take that move back. With none, they fail with `NoUnfinishedMove`. |
+| `recorder.record_with_entry(input, draws, state, edit out)` | Does what `record` does. Its entry has this move, whatever was announced, and any checkpoint taken with it. A move that fails with `NoRoom` has its entry too. |
+| `recorder.is_fresh_journal_due()` | Whether one could be started, and the entries since the last start total the budget or more. Starting one then keeps the file within twice the budget, plus the entries of one move. |
+| `Recovery.read(bytes)` | Returns a `report` and `ignored_bytes`. It stops at the first entry that's cut short, damaged, out of its place or from a journal with a different start. It fails with `BadJournal` if the start is cut short or damaged. The format is in src/journals.stet. |
+| `report.unfinished` | The unfinished move's `number`, `input` and `draws` so far, if there is one. `seek` and `first_divergence` never run it. |
+| `replayer.run_unfinished()` | Seeks to the last move, runs the unfinished one, and leaves `replayer.game` as that left it. It returns none if the move finished with every draw used, or else `:extra_draw`, `:unused_draw` or `:draw_out_of_range`. It fails with `NoUnfinishedMove`, or with the seek's `Divergence`, without running the move. |
+
+Each call that takes `out` appends one entry to it, and allocates nothing if it has room. Use
+`record_with_entry` for every move, since a plain `record` ends the journal. Without a journal,
+`announce` fails with `NoJournal`, and so does `record_with_entry`, once it has recorded the move.
+
+- **Write each entry before the game acts on it.** One that's still in a buffer dies with the game.
+- **Never replace the file in place,** since a crash just then would lose both journals. Write the
+  start to another file, sync it and rename it over the old one, as `io.save` does. Then open the
+  new file, and drop any entries of the old journal that haven't been written.
+- **If a write fails, start a fresh journal.** Nothing after a missing entry can be recovered.
+- **What survives a power cut depends on your writes.** The example's entries survive a crash or a
+  kill, but a power cut can lose any that weren't synced. Call `file.sync()` as often as you can
+  afford to. Recovery gives whatever came before the first entry that was lost.
 
 ## What's kept
 Moves and checkpoints share one pool of linked 64-byte chunks. A checkpoint is taken after each
@@ -106,8 +224,9 @@ whether the budget is 64 KiB or 64 MiB. Those hold about 5,000 and 5.6 million s
 test/long_play.stet prints these figures for your machine. Making room is slower at a low
 `replay_percent`: with both options at 1, a move has taken from 600 to 2,600 ns.
 
-The budget covers all of the recorder but a few fixed fields. It doesn't cover reports. Exporting
-one allocates its bytes, and reading one of tiny moves takes about seven times its size again.
+The budget covers all of the recorder but a few fixed fields. It doesn't cover reports or journals.
+Exporting a report or starting a journal allocates its bytes, and reading one of tiny moves takes
+about seven times its size again.
 
 ## What's proved
 These hold for any budget, options and play, short of running out of memory. They take the claims of

@@ -1,6 +1,7 @@
 #!/bin/sh
-# Adds the package to a new project, and proves and runs the README's example there. An importer has
-# to prove some of the package's claims again for its own game, which no proof here would show.
+# Adds the package to a new project, and proves and runs the README's first example there. An
+# importer has to prove some of the package's claims again for its own game, which no proof here
+# would show.
 set -eu
 
 package=$(pwd)
@@ -15,8 +16,7 @@ rm -f src/main.tests
 # The example's game is made as awkward as a Game may be: it can't be copied, and saving it logs.
 # The program also gets the `must` line that the README advises.
 printf 'must only panic explicitly\n\n' > src/main.stet
-sed -n '/^```stet$/,/^```$/p' "$package/README.md" | sed \
-  -e '/^```/d' \
+awk '/^```/ { fences++; next } fences == 1' "$package/README.md" | sed \
   -e 's/^data Dial /unique type Dial /' \
   -e 's/{ out.push(@angle) }$/{\n    Log.line("saving")\n    out.push(@angle)\n  }/' >> src/main.stet
 grep -q '^unique type Dial' src/main.stet
