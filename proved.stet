@@ -1,7 +1,9 @@
 // Rules that span several calls, stated on the calls that a user makes. This file is only here for
 // its proofs. It has no `pub module` line, so the package's users can't import it.
 
-import ./retrace { Budget, Draws, Game, NoRoom, Options, Recorder, Replayer, Report, Turn }
+import ./retrace {
+  Budget, Draws, Game, NoRoom, Options, Recorder, Recovery, Replayer, Report, Turn,
+}
 import ./src/recorder as recording
 import ./src/replay
 
@@ -109,6 +111,19 @@ pub fn any_bytes_are_safe_to_replay(bytes: [u8], moves: [Int]) {
   for move in moves {
     replayer.seek(move) catch _ {}
     _ = replayer.report.move(move)?.draws()
+  }
+}
+
+// Nor can a forged journal.
+pub fn any_bytes_are_safe_to_recover(bytes: [u8], moves: [Int]) {
+  claim never panics
+  claim terminates
+
+  var replayer = Replayer.new(Recovery.read(bytes).report, Dial {})
+  _ = replayer.first_divergence()
+  for move in moves {
+    _ = replayer.run_unfinished() catch _ {}
+    replayer.seek(move) catch _ {}
   }
 }
 

@@ -127,6 +127,9 @@ BadJournal is Shown {
 // It stops at the first entry that's cut short, damaged, out of its place or from another journal,
 // and ignores all from there on.
 pub fn Recovery.read(bytes: [u8]) -> Recovery fails BadJournal {
+  claim never panics
+  claim terminates
+
   if not bytes.starts_with(magic) { fail :not_a_journal }
   found = bytes.get(magic.size) else fail :damaged_start
   if found != version { fail :unknown_version(found) }
@@ -134,6 +137,8 @@ pub fn Recovery.read(bytes: [u8]) -> Recovery fails BadJournal {
   var last = read_frame(bytes[magic.size + 1..], 0) else fail :damaged_start
   var report = Report.read(last.contents) catch _ { fail :damaged_start }
   while read_frame(last.rest, last.checksum) is some(next) {
+    decreases last.rest.size
+
     if not add_entry(edit report, next.contents) { break }
     last = next
   }

@@ -173,6 +173,32 @@ pub fn Replayer.first_divergence(edit self) -> Divergence? {
 // with every draw used, and is otherwise :extra_draw, :unused_draw or :draw_out_of_range, or
 // whatever else the game's `replay` failed with.
 pub fn Replayer.run_unfinished(edit self) -> Difference? fails NoUnfinishedMove | Divergence {
+  claim identical(@report, old @report)
+  claim (fails NoUnfinishedMove) == (@report.unfinished is none)
+  claim if fails NoUnfinishedMove(_) { identical(self, old self) } else { @position is none }
+
+  // After a divergence, the game has been given nothing but the moves of the seek.
+  claim if fails Divergence(found) { @has_sought(old self, @report.last_move(), found) }
+
+  // Otherwise the last move that it was given is the unfinished one, and it's as that left it.
+  claim if succeeds {
+    @report.unfinished is some(move)
+      and @steps.last() is some(step)
+      and step.input == move.input
+      and step.draws == moves.draws_bytes(move.draws)
+      and step.after == saved_by(@game)
+      and result == step.draws_difference()
+  }
+
+  // A deterministic game gets that far, and makes the move from exactly the last recorded state.
+  claim every play: Play {
+    if (old self).is_in_step() and @is_faithful_to(play.turns) and @report.unfinished is not none {
+      succeeds
+        and @steps.last() is some(step)
+        and step.before == play.turns[@report.last_move()].state
+    }
+  }
+
   move = @report.unfinished else fail NoUnfinishedMove {}
   @seek(@report.last_move()) catch NotRetained(_) { panic("a report has its last move") }
 
@@ -354,9 +380,13 @@ spec fn Load.difference(self) -> Difference? {
   if @after != @state { :altered_checkpoint } else { none }
 }
 
-spec fn Step.difference_from(self, move: Move) -> Difference? {
+spec fn Step.draws_difference(self) -> Difference? {
   if @failure is not none { return @failure }
-  if not @unused.is_empty() { return :unused_draw }
+  if @unused.is_empty() { none } else { :unused_draw }
+}
+
+spec fn Step.difference_from(self, move: Move) -> Difference? {
+  if @draws_difference() is some(difference) { return difference }
   if moves.fingerprint(@after) != move.fingerprint { :different_state } else { none }
 }
 

@@ -43,6 +43,7 @@ pub type Report {
   claim @checkpoints.size > 0 and are_in_order(@checkpoints)
   claim @checkpoints[@checkpoints.size - 1].move <= @checkpoints[0].move + @moves.size
   claim @checkpoints[0].move + @moves.size <= Size.largest()
+  claim if @unfinished is some(next) { next.number == @checkpoints[0].move + @moves.size + 1 }
 
 pub type BadReport = not_a_report | unknown_version(u8) | damaged
 
