@@ -23,7 +23,7 @@
 import crc
 import cursor
 import leb128
-import ./moves { NewMove }
+import ./moves { NewMove, Turn }
 import ./reports { NoUnfinishedMove, Report }
 
 const magic = "RTRJ"
@@ -48,8 +48,16 @@ pub type Writer {
 
 // Returns a journal's start too. That's built around the report, which may be too large to copy.
 pub fn Writer.start(take report: List<u8>, budget: Size) -> (Writer, List<u8>) {
+  claim result.1 == start_bytes(old report) and result.1.size <= old report.size + 18
+  claim result.0 == Writer {
+    checksum: crc.crc32c_of(0, old report),
+    is_move_unfinished: false,
+    budget_left: budget,
+  }
+
   var header = copy magic.bytes
   header.push(version)
+  proof moves.varint_is_short(report.size)
   leb128.put(edit header, u64(report.size))
 
   checksum = crc.crc32c(0, report)
@@ -58,24 +66,43 @@ pub fn Writer.start(take report: List<u8>, budget: Size) -> (Writer, List<u8>) {
   (Writer { checksum, budget_left: budget }, report)
 }
 
-// `checkpoint` is the state after the move, if the recorder took that as a checkpoint.
-pub fn Writer.record(edit self, move: NewMove, checkpoint: [u8]?, edit out: List<u8>) {
-  kind = if checkpoint is none { move_kind } else { checkpoint_kind }
-  state = checkpoint else []
-  @put_entry(kind, move.encoded_size() + state.size, edit out, (edit fields) => {
+pub fn Writer.record(
+  edit self,
+  input: [u8],
+  draws: [u64],
+  state: [u8],
+  is_checkpoint: Bool,
+  edit out: List<u8>,
+) {
+  claim @has_added(old self, old out, out, :recorded(Turn { input, draws, state }, is_checkpoint))
+
+  move = NewMove { input, draws, fingerprint: moves.fingerprint_of(state) }
+  (kind, checkpoint) = if is_checkpoint {
+    (checkpoint_kind, state)
+  } else {
+    (move_kind, state[..0])
+  }
+
+  @put_entry(kind, move.encoded_size() + checkpoint.size, edit out, (edit fields) => {
     move.put(edit fields)
-    fields.extend(state)
+    fields.extend(checkpoint)
   })
 
   @is_move_unfinished = false
 }
 
 pub fn Writer.announce(edit self, input: [u8], edit out: List<u8>) {
+  claim @has_added(old self, old out, out, :announced(input))
+
   @put_entry(announce_kind, input.size, edit out, (edit fields) => fields.extend(input))
   @is_move_unfinished = true
 }
 
 pub fn Writer.draw(edit self, draw: u64, edit out: List<u8>) fails NoUnfinishedMove {
+  claim succeeds == old @is_move_unfinished
+  claim if succeeds { @has_added(old self, old out, out, :drew(draw)) }
+  claim if fails { self == old self and out == old out }
+
   if not @is_move_unfinished { fail NoUnfinishedMove {} }
 
   size = moves.varint_size(draw)
@@ -83,6 +110,10 @@ pub fn Writer.draw(edit self, draw: u64, edit out: List<u8>) fails NoUnfinishedM
 }
 
 pub fn Writer.cancel(edit self, edit out: List<u8>) fails NoUnfinishedMove {
+  claim succeeds == old @is_move_unfinished
+  claim if succeeds { @has_added(old self, old out, out, :canceled) }
+  claim if fails { self == old self and out == old out }
+
   if not @is_move_unfinished { fail NoUnfinishedMove {} }
 
   @put_entry(cancel_kind, 0, edit out, (edit _) => {})
@@ -182,4 +213,33 @@ fn add_entry(edit report: Report, contents: [u8]) -> Bool {
     journals.cancel_kind => fields.is_empty() and report.cancel()
     else => false
   }
+}
+
+// ## What the claims say
+
+// One call that the game made. A recorded move says whether a checkpoint was taken with it.
+pub spec type Entry = recorded(Turn, Bool) | announced(List<u8>) | drew(u64) | canceled
+
+// The format that's described at the top of this file.
+pub spec fn start_bytes(report: [u8]) -> List<u8> { magic.bytes + [version] + frame(0, report) }
+
+pub spec fn frame(previous: u32, contents: [u8]) -> List<u8> {
+  leb128.encoding(contents.size) + contents + crc.crc32c_of(previous, contents).le_bytes()
+}
+
+pub spec fn Entry.contents(self) -> List<u8> {
+  match self {
+    :recorded(turn, false) => [move_kind] + turn.bytes()
+    :recorded(turn, true) => [checkpoint_kind] + turn.bytes() + turn.state
+    :announced(input) => [announce_kind] + input
+    :drew(draw) => [draw_kind] + leb128.encoding(Int(draw))
+    :canceled => [cancel_kind]
+  }
+}
+
+pub spec fn Writer.has_added(self, before: Writer, was: [u8], now: [u8], entry: Entry) -> Bool {
+  now == was + frame(before.checksum, entry.contents())
+    and @checksum == crc.crc32c_of(before.checksum, entry.contents())
+    and @is_move_unfinished == (entry is :announced(_) | :drew(_))
+    and @budget_left == max(before.budget_left - (now.size - was.size), 0)
 }

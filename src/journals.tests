@@ -17,17 +17,22 @@ const move_x: List<u8> = [1, 1, 'x', 0, 9, 0, 0, 0]
 
 test "a journal, worked by hand" {
   var (writer, bytes) = Writer.start(report_at(7), 4096)
-  move = NewMove { input: "x", draws: [], fingerprint: 9 }
   writer.announce("x", edit bytes)
   writer.draw(300, edit bytes)
   writer.cancel(edit bytes)
-  writer.record(move, none, edit bytes)
-  writer.record(move, "B".bytes, edit bytes)
+  writer.record("x", [], "abc", is_checkpoint: false, out: edit bytes)
+  writer.record("x", [], "abc", is_checkpoint: true, out: edit bytes)
 
   expect bytes[..6] == ['R', 'T', 'R', 'J', 1, 13]
-  expect bytes
-    == forged([report_at(7), [3, 'x'], [4, 0xac, 2], [5], move_x, [2, 1, 'x', 0, 9, 0, 0, 0, 'B']])
-  expect bytes.le32(bytes.size - 4) == 0x77df2c6b  // From a bitwise CRC-32C in Python.
+  expect bytes == forged([
+    report_at(7),
+    [3, 'x'],
+    [4, 0xac, 2],
+    [5],
+    [1, 1, 'x', 0, 0x99, 0x09, 0x77, 0xad],
+    [2, 1, 'x', 0, 0x99, 0x09, 0x77, 0xad, 'a', 'b', 'c'],
+  ])
+  expect bytes.le32(bytes.size - 4) == 0xf82fd5d2  // From a bitwise CRC-32C in Python.
 }
 
 test "a good checksum doesn't excuse a bad start" {

@@ -70,6 +70,8 @@ pub fn NewMove.write(self, edit pool: Pool, edit end: Place) {
 
 // Appends the same bytes to a list.
 pub fn NewMove.put(self, edit out: List<u8>) {
+  claim out == old out + @bytes()
+
   cursor.put_length_prefixed(edit out, @input)
   leb128.put(edit out, u64(@draws.size))
   put_draws(@draws, edit out)

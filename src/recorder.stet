@@ -280,9 +280,8 @@ pub fn Recorder.record_with_entry(
   var refusal: NoRoom? = none
   @record(input, draws, state) catch no_room { refusal = no_room }
 
-  move = NewMove { input, draws, fingerprint: moves.fingerprint_of(state) }
-  checkpoint: [u8]? = if @history.newest_checkpoint() == @moves_played { state } else { none }
-  writer.record(move, checkpoint, edit out)
+  is_checkpoint = @history.newest_checkpoint() == @moves_played
+  writer.record(input, draws, state, is_checkpoint, edit out)
   @journal = writer
   if refusal is some(no_room) { fail no_room }
 }
