@@ -24,7 +24,7 @@ import crc
 import cursor
 import leb128
 import ./moves { NewMove, Turn }
-import ./reports { NoUnfinishedMove, Report }
+import ./reports { Excerpt, NoUnfinishedMove, Report }
 
 const magic = "RTRJ"
 const version: u8 = 1
@@ -161,17 +161,79 @@ pub fn Recovery.read(bytes: [u8]) -> Recovery fails BadJournal {
   claim never panics
   claim terminates
 
+  // If the bytes begin with a journal that a recorder wrote, and what follows that doesn't check
+  // out as its next frame, just that journal is recovered.
+  claim every journal: Journal {
+    if journal.is_the_good_part_of(bytes) {
+      succeeds
+        and journal.account().is_given_by(result.report)
+        and result.ignored_bytes == bytes.size - journal.account().bytes.size
+    }
+  }
+
+  // Nothing is accepted unless it has this format's header, and a whole start that checks out.
+  claim if succeeds { has_a_start(bytes) }
+
+  prove every journal: Journal {
+    if journal.is_the_good_part_of(bytes) {
+      journal.first(0).account().is_valid
+        and journal.start.is_valid()
+        and journal.first(0).account().bytes == start_bytes(journal.start.bytes())
+        and bytes.starts_with(start_bytes(journal.start.bytes()))
+    }
+  } by {
+    only_grows(journal, 0)
+  }
+
   if not bytes.starts_with(magic) { fail :not_a_journal }
   found = bytes.get(magic.size) else fail :damaged_start
   if found != version { fail :unknown_version(found) }
 
+  prove every journal: Journal {
+    if journal.is_the_good_part_of(bytes) {
+      bytes[magic.size + 1..].starts_with(frame(0, journal.start.bytes()))
+    }
+  }
+
   var last = read_frame(bytes[magic.size + 1..], 0) else fail :damaged_start
   var report = Report.read(last.contents) catch _ { fail :damaged_start }
-  while read_frame(last.rest, last.checksum) is some(next) {
+  spec var done = 0
+  loop {
+    invariant done >= 0
+    invariant every journal: Journal {
+      if journal.is_the_good_part_of(bytes) {
+        account = journal.first(done).account()
+        done <= journal.entries.size
+          and account.is_given_by(report)
+          and last.checksum == account.checksum
+          and bytes == account.bytes + last.rest
+      }
+    }
+
     decreases last.rest.size
 
+    prove every journal: Journal {
+      if journal.is_the_good_part_of(bytes) and done < journal.entries.size {
+        (account, entry) = (journal.first(done).account(), journal.entries[done])
+        journal.first(done + 1).account() == account.after(entry)
+          and account.after(entry).is_valid
+          and last.rest.starts_with(frame(last.checksum, entry.contents()))
+      }
+    } by {
+      one_more_entry(journal, done)
+      only_grows(journal, done + 1)
+    }
+
+    prove every journal: Journal {
+      if journal.is_the_good_part_of(bytes) and done == journal.entries.size {
+        journal.first(done) == journal and not starts_with_a_frame(last.rest, last.checksum)
+      }
+    }
+
+    next = read_frame(last.rest, last.checksum) else break
     if not add_entry(edit report, next.contents) { break }
     last = next
+    spec done += 1
   }
 
   Recovery { report, ignored_bytes: last.rest.size }
@@ -182,6 +244,17 @@ data Frame { contents: [u8], checksum: u32, rest: [u8] }
 
 // `previous` is the checksum of the frame before.
 fn read_frame(bytes: [u8], previous: u32) -> Frame? {
+  claim (result is not none) == starts_with_a_frame(bytes, previous)
+  claim if result is some(found) { found.rest.size < bytes.size }
+  claim every contents: List<u8> {
+    if bytes.starts_with(frame(previous, contents)) {
+      result is some(found)
+        and found.contents == contents
+        and found.checksum == crc.crc32c_of(previous, contents)
+        and bytes == frame(previous, contents) + found.rest
+    }
+  }
+
   var reader = cursor.new(bytes)
   contents = reader.length_prefixed() catch _ { return none }
   checksum = reader.le32() catch _ { return none }
@@ -192,6 +265,15 @@ fn read_frame(bytes: [u8], previous: u32) -> Frame? {
 // Returns false, and changes nothing, if no recorder could have written this entry here.
 fn add_entry(edit report: Report, contents: [u8]) -> Bool {
   from contents
+  claim every account: Account {
+    every entry: Entry {
+      if account.is_given_by(old report)
+          and account.after(entry).is_valid
+          and contents == entry.contents() {
+        result and account.after(entry).is_given_by(report)
+      }
+    }
+  }
 
   kind = contents.first() else return false
   fields = contents[1..]
@@ -205,7 +287,10 @@ fn add_entry(edit report: Report, contents: [u8]) -> Bool {
       move = moves.read(edit reader) catch _ { return false }
       report.add_move(move, reader.rest)
     }
-    journals.announce_kind => report.announce(fields)
+    journals.announce_kind => {
+      report.announce(fields)
+      true
+    }
     journals.draw_kind => {
       draw = reader.varint() catch _ { return false }
       reader.is_at_end() and report.add_draw(draw)
@@ -219,6 +304,85 @@ fn add_entry(edit report: Report, contents: [u8]) -> Bool {
 
 // One call that the game made. A recorded move says whether a checkpoint was taken with it.
 pub spec type Entry = recorded(Turn, Bool) | announced(List<u8>) | drew(u64) | canceled
+
+// All that a journal has been given.
+pub spec data Journal { start: Excerpt, entries: List<Entry> }
+
+// A journal's bytes, and what they say. It's valid if a recorder could have written them.
+pub spec data Account {
+  is_valid: Bool,
+  bytes: List<u8>,
+  checksum: u32,
+  excerpt: Excerpt,
+  unfinished: Announced?,
+}
+
+pub spec data Announced { input: List<u8>, draws: List<u64> }
+
+// The journal as it was when it had this many entries.
+pub spec fn Journal.first(self, count: Int) -> Journal {
+  Journal { start: @start, entries: @entries[..count.clamp(0, @entries.size)] }
+}
+
+pub spec fn Journal.account(self) -> Account {
+  decreases @entries.size
+  claim if result.is_valid { result.excerpt.played.size == result.excerpt.last_move + 1 }
+
+  if @entries.last() is some(entry) { return @first(@entries.size - 1).account().after(entry) }
+
+  report = if @start.is_valid() { @start.bytes() } else { [] }
+  Account {
+    is_valid: @start.is_valid() and @start.played.size == @start.last_move + 1,
+    bytes: start_bytes(report),
+    checksum: crc.crc32c_of(0, report),
+    excerpt: @start,
+    unfinished: none,
+  }
+}
+
+pub spec fn Account.after(self, entry: Entry) -> Account {
+  Account {
+    is_valid: @is_valid and match entry {
+      :recorded(_, _) => @excerpt.last_move < Size.largest()
+      :announced(_) => true
+      :drew(_) | :canceled => @unfinished is not none
+    },
+    bytes: @bytes + frame(@checksum, entry.contents()),
+    checksum: crc.crc32c_of(@checksum, entry.contents()),
+    excerpt: if entry is :recorded(turn, is_checkpoint) {
+      @excerpt.followed_by(turn, is_checkpoint)
+    } else {
+      @excerpt
+    },
+    unfinished: match entry {
+      :announced(input) => Announced { input, draws: [] }
+      :drew(draw) => if @unfinished is some(move) {
+        Announced { ..move, draws: move.draws + [draw] }
+      } else {
+        none
+      }
+      :recorded(_, _) | :canceled => none
+    },
+  }
+}
+
+// Whether the report has just these checkpoints and moves, and this unfinished move.
+pub spec fn Account.is_given_by(self, report: Report) -> Bool {
+  report.holds(@excerpt)
+    and @excerpt.played.size == @excerpt.last_move + 1
+    and if @unfinished is some(move) {
+      report.unfinished is some(found) and found.input == move.input and found.draws == move.draws
+    } else {
+      report.unfinished is none
+    }
+}
+
+pub spec fn Journal.is_the_good_part_of(self, bytes: [u8]) -> Bool {
+  account = @account()
+  account.is_valid
+    and account.bytes.is_prefix_of(bytes)
+    and not starts_with_a_frame(bytes[account.bytes.size..], account.checksum)
+}
 
 // The format that's described at the top of this file.
 pub spec fn start_bytes(report: [u8]) -> List<u8> { magic.bytes + [version] + frame(0, report) }
@@ -242,4 +406,43 @@ pub spec fn Writer.has_added(self, before: Writer, was: [u8], now: [u8], entry: 
     and @checksum == crc.crc32c_of(before.checksum, entry.contents())
     and @is_move_unfinished == (entry is :announced(_) | :drew(_))
     and @budget_left == max(before.budget_left - (now.size - was.size), 0)
+}
+
+pub spec fn has_a_start(bytes: [u8]) -> Bool {
+  bytes.starts_with(['R', 'T', 'R', 'J', 1]) and starts_with_a_frame(bytes[5..], 0)
+}
+
+// Whether the bytes begin with a whole frame, whose checksum follows from `previous`.
+pub spec fn starts_with_a_frame(bytes: [u8], previous: u32) -> Bool {
+  start = leb128.end(bytes, 0)
+  end = start + Int(leb128.first(bytes))
+  start > 0
+    and end + 4 <= bytes.size
+    and bytes.load_le32(end) == crc.crc32c_of(previous, bytes[start..end])
+}
+
+pub proof fn one_more_entry(journal: Journal, count: Int) {
+  require 0 <= count < journal.entries.size
+  claim journal.first(count + 1).account()
+    == journal.first(count).account().after(journal.entries[count])
+
+  prove journal.first(count + 1).first(count) == journal.first(count)
+}
+
+// Later entries change nothing of what a journal had.
+pub proof fn only_grows(journal: Journal, count: Int) {
+  spec (earlier, now) = (journal.first(count).account(), journal.account())
+
+  require 0 <= count <= journal.entries.size, journal.account().is_valid
+  decreases journal.entries.size - count
+
+  claim earlier.is_valid and earlier.bytes.is_prefix_of(now.bytes)
+  claim earlier.excerpt.played.is_prefix_of(now.excerpt.played)
+
+  if count < journal.entries.size {
+    one_more_entry(journal, count)
+    only_grows(journal, count + 1)
+  } else {
+    prove journal.first(count) == journal
+  }
 }

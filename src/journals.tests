@@ -66,8 +66,8 @@ test "a draw or a cancel has to have just its own fields" {
 }
 
 test "recovery stops where the moves' numbers would overflow" {
-  next: List<u8> = each(move_x, [3, 'x'])
-  bytes = forged([report_at(Size.largest() - 1), move_x, next])
+  bytes = forged([report_at(Size.largest() - 1), move_x, [3, 'x'], move_x])
   recovery = Recovery.read(bytes)
-  expect recovery.report.last_move() == Size.largest() and recovery.ignored_bytes == next.size + 5
+  expect recovery.report.last_move() == Size.largest() and recovery.ignored_bytes == 13
+  expect recovery.report.unfinished?.number == Size.largest() + 1
 }

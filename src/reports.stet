@@ -24,7 +24,7 @@ const checksum_size = 4
 pub data Checkpoint { move: Size, state: [u8] }
 
 // A move that was announced, and then neither recorded nor canceled. `draws` are those so far.
-pub data UnfinishedMove { number: Size, input: [u8], draws: List<u64> }
+pub data UnfinishedMove { number: Int, input: [u8], draws: List<u64> }
 
 pub data NoUnfinishedMove {}
 
@@ -76,6 +76,8 @@ pub fn Report.read(bytes: [u8]) -> Report fails BadReport {
     if excerpt.is_valid() and bytes == excerpt.bytes() { succeeds and result.holds(excerpt) }
   }
 
+  claim if succeeds { result.unfinished is none }
+
   // Nothing is accepted unless it has this format's header, and its checksum is right.
   claim if succeeds { is_intact(bytes) }
 
@@ -109,9 +111,22 @@ pub fn Report.checkpoint_for(self, move: Int) -> Checkpoint? {
   @checkpoints[@checkpoints.partition_point(checkpoint => checkpoint.move <= move) - 1]
 }
 
-// These four add a journal's entries. Each returns false, and changes nothing, if its entry can't
-// come next.
+// These four add a journal's entries. One that returns false can't come next, and changes nothing.
 internal fn Report.add_move(edit self, take move: Move, take checkpoint: [u8]?) -> Bool {
+  claim result == ((old self).last_move() < Size.largest())
+  claim if result { @unfinished is none } else { identical(self, old self) }
+  claim every excerpt: Excerpt {
+    every turn: Turn {
+      if result
+          and (old self).holds(excerpt)
+          and excerpt.played.size == excerpt.last_move + 1
+          and move.matches(turn)
+          and (checkpoint is none or checkpoint == turn.state) {
+        @holds(excerpt.followed_by(turn, checkpoint is not none))
+      }
+    }
+  }
+
   number = Size.of(@last_move() + 1) else return false
   @moves.push(move)
   if checkpoint is some(state) { @checkpoints.push(Checkpoint { move: number, state }) }
@@ -119,10 +134,8 @@ internal fn Report.add_move(edit self, take move: Move, take checkpoint: [u8]?) 
   true
 }
 
-internal fn Report.announce(edit self, take input: [u8]) -> Bool {
-  number = Size.of(@last_move() + 1) else return false
-  @unfinished = UnfinishedMove { number, input, draws: [] }
-  true
+internal fn Report.announce(edit self, take input: [u8]) {
+  @unfinished = UnfinishedMove { number: @last_move() + 1, input, draws: [] }
 }
 
 internal fn Report.add_draw(edit self, draw: u64) -> Bool {
@@ -150,6 +163,7 @@ fn checked_body(bytes: [u8]) -> [u8] fails BadReport {
 }
 
 fn read_body(body: [u8]) -> Report {
+  claim if succeeds { result.unfinished is none }
   claim every excerpt: Excerpt {
     if excerpt.is_valid() and body == excerpt.body() { succeeds and result.holds(excerpt) }
   }
@@ -261,6 +275,15 @@ internal spec fn Excerpt.is_valid(self) -> Bool {
     and every later in 0..@starts.size {
       every earlier in 0..later { @starts[earlier] < @starts[later] }
     }
+}
+
+// The excerpt with one more move, if it ends where the play did.
+internal spec fn Excerpt.followed_by(self, turn: Turn, is_checkpoint: Bool) -> Excerpt {
+  Excerpt {
+    played: @played + [turn],
+    starts: if is_checkpoint { @starts + [@last_move + 1] } else { @starts },
+    last_move: @last_move + 1,
+  }
 }
 
 // The format that's described at the top of this file.
