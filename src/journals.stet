@@ -44,16 +44,19 @@ pub type Writer {
 
   // How far the entries are from totaling the budget. It's 0 once they do.
   pub readonly budget_left: Size,
+  pub readonly written: ProofOnly<Journal>,
 }
 
 // Returns a journal's start too. That's built around the report, which may be too large to copy.
-pub fn Writer.start(take report: List<u8>, budget: Size) -> (Writer, List<u8>) {
+pub fn Writer.start(
+  take report: List<u8>,
+  budget: Size,
+  excerpt: ProofOnly<Excerpt>,
+) -> (Writer, List<u8>) {
   claim result.1 == start_bytes(old report) and result.1.size <= old report.size + 18
-  claim result.0 == Writer {
-    checksum: crc.crc32c_of(0, old report),
-    is_move_unfinished: false,
-    budget_left: budget,
-  }
+  claim result.0.written == Journal { start: excerpt, entries: [] }
+  claim result.0.checksum == crc.crc32c_of(0, old report)
+  claim result.0.budget_left == budget and not result.0.is_move_unfinished
 
   var header = copy magic.bytes
   header.push(version)
@@ -63,7 +66,8 @@ pub fn Writer.start(take report: List<u8>, budget: Size) -> (Writer, List<u8>) {
   checksum = crc.crc32c(0, report)
   report.replace_range(0, 0, header)
   report.put_le32(checksum)
-  (Writer { checksum, budget_left: budget }, report)
+  spec written = Journal { start: excerpt, entries: [] }
+  (Writer { checksum, budget_left: budget, written: proof_only(written) }, report)
 }
 
 pub fn Writer.record(
@@ -89,6 +93,7 @@ pub fn Writer.record(
   })
 
   @is_move_unfinished = false
+  @written = proof_only(@written.plus(:recorded(Turn { input, draws, state }, is_checkpoint)))
 }
 
 pub fn Writer.announce(edit self, input: [u8], edit out: List<u8>) {
@@ -96,28 +101,31 @@ pub fn Writer.announce(edit self, input: [u8], edit out: List<u8>) {
 
   @put_entry(announce_kind, input.size, edit out, (edit fields) => fields.extend(input))
   @is_move_unfinished = true
+  @written = proof_only(@written.plus(:announced(input)))
 }
 
 pub fn Writer.draw(edit self, draw: u64, edit out: List<u8>) fails NoUnfinishedMove {
   claim succeeds == old @is_move_unfinished
   claim if succeeds { @has_added(old self, old out, out, :drew(draw)) }
-  claim if fails { self == old self and out == old out }
+  claim if fails { identical(self, old self) and out == old out }
 
   if not @is_move_unfinished { fail NoUnfinishedMove {} }
 
   size = moves.varint_size(draw)
   @put_entry(draw_kind, size, edit out, (edit fields) => leb128.put(edit fields, draw))
+  @written = proof_only(@written.plus(:drew(draw)))
 }
 
 pub fn Writer.cancel(edit self, edit out: List<u8>) fails NoUnfinishedMove {
   claim succeeds == old @is_move_unfinished
   claim if succeeds { @has_added(old self, old out, out, :canceled) }
-  claim if fails { self == old self and out == old out }
+  claim if fails { identical(self, old self) and out == old out }
 
   if not @is_move_unfinished { fail NoUnfinishedMove {} }
 
   @put_entry(cancel_kind, 0, edit out, (edit _) => {})
   @is_move_unfinished = false
+  @written = proof_only(@written.plus(:canceled))
 }
 
 // Appends an entry whose fields are the `size` bytes that `put_fields` appends.
@@ -324,6 +332,19 @@ pub spec fn Journal.first(self, count: Int) -> Journal {
   Journal { start: @start, entries: @entries[..count.clamp(0, @entries.size)] }
 }
 
+pub spec fn Journal.plus(self, entry: Entry) -> Journal {
+  claim result.account() == @account().after(entry) by {
+    prove Journal { start: @start, entries: @entries + [entry] }.first(@entries.size) == self
+  }
+
+  Journal { start: @start, entries: @entries + [entry] }
+}
+
+// The bytes of all its entries.
+pub spec fn Journal.entries_size(self) -> Int {
+  @account().bytes.size - Journal { start: @start, entries: [] }.account().bytes.size
+}
+
 pub spec fn Journal.account(self) -> Account {
   decreases @entries.size
   claim if result.is_valid { result.excerpt.played.size == result.excerpt.last_move + 1 }
@@ -401,8 +422,18 @@ pub spec fn Entry.contents(self) -> List<u8> {
   }
 }
 
+// Whether what it remembers is true of the journal that it has written.
+pub spec fn Writer.is_in_step(self, budget: Int) -> Bool {
+  account = @written.account()
+  account.is_valid
+    and @checksum == account.checksum
+    and @is_move_unfinished == (account.unfinished is not none)
+    and @budget_left == max(budget - @written.entries_size(), 0)
+}
+
 pub spec fn Writer.has_added(self, before: Writer, was: [u8], now: [u8], entry: Entry) -> Bool {
   now == was + frame(before.checksum, entry.contents())
+    and @written == before.written.plus(entry)
     and @checksum == crc.crc32c_of(before.checksum, entry.contents())
     and @is_move_unfinished == (entry is :announced(_) | :drew(_))
     and @budget_left == max(before.budget_left - (now.size - was.size), 0)

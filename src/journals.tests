@@ -16,7 +16,8 @@ fn forged(frames: [List<u8>]) -> List<u8> {
 const move_x: List<u8> = [1, 1, 'x', 0, 9, 0, 0, 0]
 
 test "a journal, worked by hand" {
-  var (writer, bytes) = Writer.start(report_at(7), 4096)
+  unused: ProofOnly<Excerpt> = proof_only(Excerpt { played: [], starts: [], last_move: 0 })
+  var (writer, bytes) = Writer.start(report_at(7), 4096, unused)
   writer.announce("x", edit bytes)
   writer.draw(300, edit bytes)
   writer.cancel(edit bytes)

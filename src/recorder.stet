@@ -2,7 +2,7 @@
 
 import ./chunks
 import ./history { History }
-import ./journals { Writer }
+import ./journals { Entry, Journal, Writer }
 import ./moves { NewMove, Turn }
 import ./reports { NoUnfinishedMove, Report }
 import ./thinning { ReplayPercent }
@@ -77,6 +77,11 @@ pub type Recorder {
       and @moves_played - @history.newest_checkpoint() < @checkpoint_every
   }
 
+  // A journal has every move that was played, up to the latest.
+  claim if @journal is some(writer) {
+    writer.is_in_step(@budget) and writer.written.account().excerpt.played == @played
+  }
+
 // Allocates the whole budget, and takes `state` as the checkpoint of move 0.
 //
 // It fails if the budget is less than 512 bytes plus two and a quarter times the state's size.
@@ -141,7 +146,7 @@ pub fn Recorder.record(edit self, input: [u8], draws: [u64], state: [u8]) fails 
   claim @played == old @played + [Turn { input, draws, state }]
   claim @budget == old @budget and @options() == (old self).options()
   claim if are_sure_to_fit(@played, @budget) { succeeds }
-  claim @moves_played == old @moves_played + 1
+  claim @moves_played == old @moves_played + 1 and journal_of(self) is none
   claim if succeeds { @last_move() == @moves_played } else { identical(@history, old @history) }
 
   // No history reaches back over a move that was refused.
@@ -232,33 +237,70 @@ pub fn Recorder.report(self, since: Int = 0) -> List<u8> {
 // Starts a journal, and returns its start, which holds the whole history in fewer bytes than the
 // budget. It replaces any journal before it.
 pub fn Recorder.start_journal(edit self) -> List<u8> fails CannotStart {
+  claim never panics
+  claim terminates
+  claim identical(@without_journal(), (old self).without_journal())
+  claim succeeds == (old self).can_start_journal()
+  claim if fails { identical(self, old self) }
+  claim if succeeds {
+    journal_of(self) == Journal { start: @history.excerpt(0), entries: [] }
+      and result == journal_of(self)?.account().bytes
+      and result.size < @budget
+  }
+
   if @why_no_start() is some(reason) { fail reason }
 
-  (writer, start) = Writer.start(@report(), @budget)
+  (writer, start) = Writer.start(@history.report(0), @budget, proof_only(@history.excerpt(0)))
   @journal = writer
   start
 }
 
 // Whether a fresh journal could be started, and this one's entries total the budget or more.
 pub fn Recorder.is_fresh_journal_due(self) -> Bool {
+  claim result
+    == (@can_start_journal()
+      and journal_of(self) is some(journal)
+      and journal.entries_size() >= @budget)
+
   @journal is some(writer) and writer.budget_left == 0 and @why_no_start() is none
 }
 
 // Appends to `out` the entry for a move that's about to be made. That move is unfinished until it's
 // recorded or canceled, or another is announced.
 pub fn Recorder.announce(edit self, input: [u8], edit out: List<u8>) fails NoJournal {
+  claim never panics
+  claim terminates
+  claim identical(@without_journal(), (old self).without_journal())
+  claim succeeds == (journal_of(old self) is not none)
+  claim if succeeds { @has_journaled(old self, old out, out, :announced(input)) }
+  claim if fails { identical(self, old self) and out == old out }
+
   edit writer = @journal else fail NoJournal {}
   writer.announce(input, edit out)
 }
 
 // Appends the entry for a random number that the unfinished move has drawn.
 pub fn Recorder.announce_draw(edit self, draw: u64, edit out: List<u8>) fails NoUnfinishedMove {
+  claim never panics
+  claim terminates
+  claim identical(@without_journal(), (old self).without_journal())
+  claim succeeds == (old self).has_unfinished_move()
+  claim if succeeds { @has_journaled(old self, old out, out, :drew(draw)) }
+  claim if fails { identical(self, old self) and out == old out }
+
   edit writer = @journal else fail NoUnfinishedMove {}
   writer.draw(draw, edit out)
 }
 
 // Appends the entry that takes back the unfinished move.
 pub fn Recorder.cancel(edit self, edit out: List<u8>) fails NoUnfinishedMove {
+  claim never panics
+  claim terminates
+  claim identical(@without_journal(), (old self).without_journal())
+  claim succeeds == (old self).has_unfinished_move()
+  claim if succeeds { @has_journaled(old self, old out, out, :canceled) }
+  claim if fails { identical(self, old self) and out == old out }
+
   edit writer = @journal else fail NoUnfinishedMove {}
   writer.cancel(edit out)
 }
@@ -272,7 +314,25 @@ pub fn Recorder.record_with_entry(
   state: [u8],
   edit out: List<u8>,
 ) fails NoRoom | NoJournal {
-  var writer = @journal else {
+  spec plain = (old self).without_journal().after_recording(input, draws, state)
+
+  claim terminates
+  claim never panics except [counters_are_full]
+
+  // It keeps and refuses just what a recorder with no journal would.
+  claim identical(@without_journal(), plain.0)
+  claim (fails NoRoom) == (plain.1 is not none)
+  claim if fails NoRoom(refusal) { plain.1 == refusal }
+
+  claim (fails NoJournal) == (journal_of(old self) is none and plain.1 is none)
+  claim if journal_of(old self) is none {
+    journal_of(self) is none and out == old out
+  } else {
+    is_checkpoint = @history.kept_moves().has(@moves_played)
+    @has_journaled(old self, old out, out, :recorded(Turn { input, draws, state }, is_checkpoint))
+  }
+
+  var writer = @journal.take() else {
     @record(input, draws, state)
     fail NoJournal {}
   }
@@ -313,6 +373,41 @@ fn counters_are_full() -> never {
 
 pub spec fn Recorder.options(self) -> Options {
   Options { checkpoint_every: @checkpoint_every, replay_percent: @history.replay_percent }
+}
+
+// All that the current journal has been given, if there is one.
+pub spec fn journal_of(recorder: Recorder) -> Journal? {
+  if recorder.journal is some(writer) { writer.written } else { none }
+}
+
+spec fn Recorder.has_unfinished_move(self) -> Bool {
+  journal_of(self) is some(journal) and journal.account().unfinished is not none
+}
+
+spec fn Recorder.can_start_journal(self) -> Bool {
+  not @has_unfinished_move() and @last_move() == @moves_played
+}
+
+// The journal has gained this entry, and a buffer has gained just the same bytes as it has.
+spec fn Recorder.has_journaled(self, before: Recorder, was: [u8], now: [u8], entry: Entry) -> Bool {
+  journal_of(before) is some(journal)
+    and journal_of(self) == journal.plus(entry)
+    and was.is_prefix_of(now)
+    and journal.plus(entry).account().bytes == journal.account().bytes + now[was.size..]
+}
+
+spec fn Recorder.without_journal(self) -> Recorder { Recorder { ..self, journal: none } }
+
+// The recorder as `record` would leave it, and any refusal.
+spec fn Recorder.after_recording(
+  self,
+  input: [u8],
+  draws: [u64],
+  state: [u8],
+) -> (Recorder, NoRoom?) {
+  var after = self
+  after.record(input, draws, state) catch refusal { return (after, refusal) }
+  (after, none)
 }
 
 // The most that it takes to store this many bytes of moves and of up to two states, counting links,
