@@ -4,6 +4,7 @@
 import ./retrace {
   Budget, Draws, Game, NoRoom, Options, Recorder, Recovery, Replayer, Report, Turn,
 }
+import ./src/journals { Journal }
 import ./src/recorder as recording
 import ./src/replay
 
@@ -84,6 +85,69 @@ spec fn turns_of(start: [u8], calls: [Call]) -> List<Turn> {
 }
 
 spec fn Call.turn(self) -> Turn { Turn { input: @input, draws: @draws, state: @state } }
+
+// The bytes are a recorder's journal up to `count` entries, and then anything that doesn't check
+// out as the next. What's recovered is just what those entries say, and that is what was played.
+pub fn recovery_gives_what_was_played(
+  recorder: Recorder,
+  journal: ProofOnly<Journal>,
+  count: Size,
+  bytes: [u8],
+) -> Recovery {
+  spec account = journal.first(count).account()
+
+  proved require recording.journal_of(recorder) == journal and count <= journal.entries.size
+  proved require journal.first(count).is_the_good_part_of(bytes)
+  claim succeeds
+    and account.is_given_by(result.report)
+    and result.report.is_true_to(recorder.played)
+    and result.ignored_bytes == bytes.size - account.bytes.size
+
+  claim if count == journal.entries.size {
+    succeeds and result.report.last_move() == recorder.moves_played
+  }
+
+  proof journals.only_grows(journal, count)
+  prove if count == journal.entries.size { journal.first(count) == journal }
+  Recovery.read(bytes)
+}
+
+// The same goes for a file that's cut at any size, where `count` entries are left whole.
+pub fn a_cut_journal_gives_its_whole_entries(
+  recorder: Recorder,
+  journal: ProofOnly<Journal>,
+  file: [u8],
+  size: Size,
+  count: Size,
+) -> Recovery {
+  spec account = journal.first(count).account()
+
+  proved require recording.journal_of(recorder) == journal and file == journal.account().bytes
+  proved require count <= journal.entries.size and account.bytes.size <= size <= file.size
+  proved require count == journal.entries.size
+    or size < journal.first(count + 1).account().bytes.size
+  claim succeeds
+    and account.is_given_by(result.report)
+    and result.report.is_true_to(recorder.played)
+    and result.ignored_bytes == size - account.bytes.size
+
+  proof journals.a_cut_keeps_whole_entries(journal, count, size)
+  recovery_gives_what_was_played(recorder, journal, count, file[..size])
+}
+
+pub fn a_cut_start_is_refused(
+  recorder: Recorder,
+  journal: ProofOnly<Journal>,
+  file: [u8],
+  size: Size,
+) {
+  proved require recording.journal_of(recorder) == journal and file == journal.account().bytes
+  proved require size < journal.first(0).account().bytes.size
+  claim fails
+
+  proof journals.a_cut_start_is_no_start(journal, size)
+  _ = Recovery.read(file[..size])
+}
 
 // This game uses all that a replayer gives it, and can't panic or hang by itself.
 data Dial { angle: u8 = 0 }

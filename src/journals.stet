@@ -477,3 +477,64 @@ pub proof fn only_grows(journal: Journal, count: Int) {
     prove journal.first(count) == journal
   }
 }
+
+// Whatever its checksum, a frame that's cut short is never taken for a whole one.
+pub proof fn a_cut_frame_is_no_frame(previous: u32, contents: [u8], cut: [u8]) {
+  spec whole = frame(previous, contents)
+
+  require cut.is_prefix_of(whole), cut.size < whole.size <= Size.largest()
+
+  claim not starts_with_a_frame(cut, previous)
+
+  leb128.reads_back(whole, u64(contents.size))
+  if leb128.end(cut, 0) > 0 {
+    ends_alike(cut, whole, 0)
+    leb128.reads_back(cut, u64(contents.size))
+  }
+}
+
+proof fn ends_alike(cut: [u8], whole: [u8], at: Int) {
+  require cut.is_prefix_of(whole), leb128.end(cut, at) > 0
+  decreases max(0, 10 - at)
+  claim leb128.end(whole, at) == leb128.end(cut, at)
+
+  if cut[at] >= 128 { ends_alike(cut, whole, at + 1) }
+}
+
+// If a journal is cut inside an entry, its good part is all that came before that entry.
+pub proof fn a_cut_keeps_whole_entries(journal: Journal, count: Int, size: Int) {
+  spec (whole, earlier) = (journal.account(), journal.first(count).account())
+
+  require whole.is_valid, whole.bytes.size <= Size.largest(), 0 <= count <= journal.entries.size
+  require earlier.bytes.size <= size <= whole.bytes.size
+  require count == journal.entries.size or size < journal.first(count + 1).account().bytes.size
+
+  claim journal.first(count).is_the_good_part_of(whole.bytes[..size])
+
+  only_grows(journal, count)
+  if count < journal.entries.size {
+    one_more_entry(journal, count)
+    only_grows(journal, count + 1)
+    a_cut_frame_is_no_frame(
+      earlier.checksum,
+      journal.entries[count].contents(),
+      whole.bytes[..size][earlier.bytes.size..],
+    )
+  } else {
+    prove journal.first(count) == journal
+  }
+}
+
+pub proof fn a_cut_start_is_no_start(journal: Journal, size: Int) {
+  spec whole = journal.account()
+
+  require whole.is_valid, whole.bytes.size <= Size.largest()
+  require 0 <= size < journal.first(0).account().bytes.size
+
+  claim size < whole.bytes.size and not has_a_start(whole.bytes[..size])
+
+  only_grows(journal, 0)
+  if size >= 5 {
+    a_cut_frame_is_no_frame(0, journal.start.bytes(), whole.bytes[..size][5..])
+  }
+}
