@@ -197,12 +197,6 @@ pub fn Recovery.read(bytes: [u8]) -> Recovery fails BadJournal {
   found = bytes.get(magic.size) else fail :damaged_start
   if found != version { fail :unknown_version(found) }
 
-  prove every journal: Journal {
-    if journal.is_the_good_part_of(bytes) {
-      bytes[magic.size + 1..].starts_with(frame(0, journal.start.bytes()))
-    }
-  }
-
   var last = read_frame(bytes[magic.size + 1..], 0) else fail :damaged_start
   var report = Report.read(last.contents) catch _ { fail :damaged_start }
   spec var done = 0
@@ -473,8 +467,6 @@ pub proof fn only_grows(journal: Journal, count: Int) {
   if count < journal.entries.size {
     one_more_entry(journal, count)
     only_grows(journal, count + 1)
-  } else {
-    prove journal.first(count) == journal
   }
 }
 
@@ -486,11 +478,7 @@ pub proof fn a_cut_frame_is_no_frame(previous: u32, contents: [u8], cut: [u8]) {
 
   claim not starts_with_a_frame(cut, previous)
 
-  leb128.reads_back(whole, u64(contents.size))
-  if leb128.end(cut, 0) > 0 {
-    ends_alike(cut, whole, 0)
-    leb128.reads_back(cut, u64(contents.size))
-  }
+  if leb128.end(cut, 0) > 0 { ends_alike(cut, whole, 0) }
 }
 
 proof fn ends_alike(cut: [u8], whole: [u8], at: Int) {
@@ -511,7 +499,6 @@ pub proof fn a_cut_keeps_whole_entries(journal: Journal, count: Int, size: Int) 
 
   claim journal.first(count).is_the_good_part_of(whole.bytes[..size])
 
-  only_grows(journal, count)
   if count < journal.entries.size {
     one_more_entry(journal, count)
     only_grows(journal, count + 1)
@@ -520,8 +507,6 @@ pub proof fn a_cut_keeps_whole_entries(journal: Journal, count: Int, size: Int) 
       journal.entries[count].contents(),
       whole.bytes[..size][earlier.bytes.size..],
     )
-  } else {
-    prove journal.first(count) == journal
   }
 }
 

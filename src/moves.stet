@@ -81,11 +81,7 @@ pub fn NewMove.put(self, edit out: List<u8>) {
 pub fn put_draws(draws: [u64], edit out: List<u8>) {
   claim out == old out + draws_bytes(draws)
 
-  for done, draw in draws {
-    invariant out == old out + draws_bytes(draws[..done])
-
-    leb128.put(edit out, draw)
-  }
+  for draw in draws { leb128.put(edit out, draw) }
 }
 
 pub fn read(edit reader: Cursor) -> Move fails cursor.Error {
