@@ -69,9 +69,10 @@ during which a game crashed.
 | `replayer.seek(n)` | Puts `replayer.game` in its state after move n, or fails with `NotRetained` or `Divergence`. |
 | `replayer.first_divergence()` | Reruns everything, and returns the first move whose state or draws differ, and how. |
 
-A program that has `must not panic` can't call `Recorder.new`, `record` or `report`, since that line
-also rejects the guards and `panic` calls inside this package. Use `must only panic explicitly`
-instead. Your own guards are still proved, and "What's proved" gives the recorder's one panic.
+A program that has `must not panic` can't call `Recorder.new`, `record` or `report`, or keep a
+journal, since that line also rejects the guards and `panic` calls inside this package. Use
+`must only panic explicitly` instead. Your own guards are still proved, and "What's proved" gives
+the recorder's one panic.
 
 ## Surviving a crash
 A journal is bytes that the game appends to a file as it plays. The package touches no file itself.
@@ -133,8 +134,10 @@ fn play() {
     append(file, edit entry)
 
     dial.turn(steps, roll)
-    recorder.record_with_entry([steps], [u64(roll)], [dial.angle], edit entry)
-      catch NoRoom(e) { Log.line("{e}") }
+    recorder.record_with_entry([steps], [u64(roll)], [dial.angle], edit entry) catch NoRoom(e) {
+      Log.line("{e}")
+    }
+
     append(file, edit entry)  // Even a refused move has an entry.
 
     if recorder.is_fresh_journal_due() {
@@ -172,7 +175,7 @@ fn main() {
 | `recorder.announce(input, edit out)` | Announces a move, which is optional. It's *unfinished* until it's recorded or canceled, or another is announced. |
 | `recorder.announce_draw(draw, edit out)`, `recorder.cancel(edit out)` | Add a draw to the unfinished move, or take that move back. With none, they fail with `NoUnfinishedMove`. |
 | `recorder.record_with_entry(input, draws, state, edit out)` | Does what `record` does. Its entry has this move, whatever was announced, and any checkpoint taken with it. A move that fails with `NoRoom` has its entry too. |
-| `recorder.is_fresh_journal_due()` | Whether one could be started, and the entries since the last start total the budget or more. Starting one then keeps the file within twice the budget, plus the entries of one move. |
+| `recorder.is_fresh_journal_due()` | Whether one could be started, and the entries since the last start total the budget or more. Starting one each time keeps the file to about twice the budget. |
 | `Recovery.read(bytes)` | Returns a `report` and `ignored_bytes`. It stops at the first entry that's cut short, damaged, out of its place or from a journal with a different start. It fails with `BadJournal` if the start is cut short or damaged. The format is in src/journals.stet. |
 | `report.unfinished` | The unfinished move's `number`, `input` and `draws` so far, if there is one. `seek` and `first_divergence` never run it. |
 | `replayer.run_unfinished()` | Seeks to the last move, runs the unfinished one, and leaves `replayer.game` as that left it. It returns none if the move finished with every draw used, or else `:extra_draw`, `:unused_draw` or `:draw_out_of_range`. It fails with `NoUnfinishedMove`, or with the seek's `Divergence`, without running the move. |
@@ -222,7 +225,8 @@ wants the old history has to export it, with `report`, before it calls `record` 
 Times depend on the machine. With a state of 100 bytes, recording a move has taken from 50 to 115 ns,
 whether the budget is 64 KiB or 64 MiB. Those hold about 5,000 and 5.6 million small moves.
 test/long_play.stet prints these figures for your machine. Making room is slower at a low
-`replay_percent`: with both options at 1, a move has taken from 600 to 2,600 ns.
+`replay_percent`: with both options at 1, a move has taken from 600 to 2,600 ns. Announcing a
+move and three draws, and recording it with its entry, has taken about 230 ns, before any writes.
 
 The budget covers all of the recorder but a few fixed fields. It doesn't cover reports or journals.
 Exporting a report or starting a journal allocates its bytes, and reading one of tiny moves takes
@@ -266,6 +270,21 @@ state has been larger than the starting one, and no encoded move over 64 bytes.
 - No bytes can make `Report.read` panic or hang. A report that it accepts has the right header and
   CRC-32, a first checkpoint, and a move for every number from there to its last.
 
+**Journals** (src/recorder.stet, src/journals.stet and proved.stet)
+- Starting a journal, announcing, drawing and canceling change nothing of the recorder but its
+  journal. `record_with_entry` leaves the rest just as `record` would with no journal, and gives the
+  same refusal. These calls always end, and have no panic but `record`'s.
+- A start is smaller than the budget, and holds the whole history. Each entry says just what its
+  call was given, and a move's has a checkpoint exactly when the recorder took one.
+- A start is refused exactly while a move is unfinished or the latest stands refused, and a draw or
+  a cancel exactly when no move is unfinished. Those refusals change nothing. A fresh journal is due
+  exactly when one could be started and the entries total the budget.
+- A journal that's cut inside its start is refused. Cut anywhere later, it gives the history at its
+  start and just what its whole entries say, and the rest is counted as ignored. Each state, input
+  and draw is the one that was played, with none missing after a complete checkpoint.
+- The same goes for any damage, so long as what follows the last good entry fails the checksum.
+- No bytes can make `Recovery.read` panic or hang.
+
 **Replaying** (src/replay.stet and proved.stet)
 - If the game is deterministic, a seek to any move in a recorder's report succeeds, whatever seeks
   came before, and the game then saves exactly the bytes that were recorded. `first_divergence`
@@ -277,8 +296,11 @@ state has been larger than the starting one, and no encoded move over 64 bytes.
   An extra draw, or one that's out of range, only counts if the game's `replay` fails with it.
 - A seek fails with `NotRetained` exactly when its move is outside the report, and then changes
   nothing.
-- No report, even a forged one, can make a replayer panic or hang. That's proved with one small
-  game, and the demo's is proved not to panic too. Yours has to be as safe.
+- `run_unfinished` ends by giving the game the unfinished move's input and draws, and returns how
+  that went. A deterministic game makes it from exactly the last recorded state, and later seeks are
+  still exact. The move isn't run if the seek diverges, and with no such move, nothing changes.
+- No report or journal, even a forged one, can make a replayer panic or hang. That's proved with one
+  small game, and the demo's is proved not to panic on a report. Yours has to be as safe.
 
 The proofs of replaying take the game's `save`, `load` and `replay` to return, and `save` to depend
 on nothing but the game. They see the game through a proof-only list of those calls, which
@@ -292,6 +314,11 @@ once.
   sessions compare them with those of a plain recorder.
 - How quick a seek is in a play that isn't small. The same sessions check that.
 - That those checks on a report catch damage, and that the format is the one that's documented.
+- That a journal's checksums catch an entry that's damaged, out of its place or from another
+  journal, and a damaged start. They have 32 bits, so they miss about one in four billion.
+- That an entry allocates nothing if the buffer has room (tests/memory.tests), and that a journal
+  which is replaced when due stays short. test/long_journal.stet checks that over a million moves.
+- That a real crash can be replayed from a file. test/crash.sh runs the example above.
 - That `Recorder.new` allocates no more than its budget. Its chunks are proved to fit, and
   tests/memory.tests counts every byte that it asks for. On Linux, test/peak_memory.stet checks that
   over 10 million moves, a program peaks at most 68 MiB higher with 64 MiB than with 4 KiB.
@@ -300,5 +327,6 @@ The sessions also check what's proved against a full transcript, with seeks in a
 since any move, and builds that have bugs in known moves.
 
 Each replayed move is checked against a 32-bit fingerprint, which misses a wrong state about once in
-four billion times, so `first_divergence` may then blame a later move, or none. A report's checksum
-catches accidents and not forgery, so a game's `load` and `replay` should expect any bytes.
+four billion times, so `first_divergence` may then blame a later move, or none. The checksums of reports
+and journals catch accidents and not forgery, so a game's `load` and `replay` should expect any
+bytes.

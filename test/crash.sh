@@ -40,3 +40,7 @@ cp example src/main.stet
 crash_and_replay
 test "$(wc -c < dial.journal)" -lt 8192
 cmp first.journal previous.journal
+
+# A game that journals can still use the `must` line that the README advises.
+printf 'must only panic explicitly\n\n' | cat - example > src/main.stet
+stet prove --thorough
