@@ -222,11 +222,11 @@ call, even one that was refused or has left the history.
 After a refusal, the next move starts a new history, since recent play matters most. **A game that
 wants the old history has to export it, with `report`, before it calls `record` again.**
 
-Times depend on the machine. With a state of 100 bytes, recording a move has taken from 50 to 115 ns,
-whether the budget is 64 KiB or 64 MiB. Those hold about 5,000 and 5.6 million small moves.
+Times depend on the machine. With a state of 100 bytes, recording a move has taken from 50 to 115
+ns, whether the budget is 64 KiB or 64 MiB. Those hold about 5,000 and 5.6 million small moves.
 test/long_play.stet prints these figures for your machine. Making room is slower at a low
-`replay_percent`: with both options at 1, a move has taken from 600 to 2,600 ns. Announcing a
-move and three draws, and recording it with its entry, has taken about 230 ns, before any writes.
+`replay_percent`: with both options at 1, a move has taken from 600 to 2,600 ns. Announcing a move
+and three draws, and recording it with its entry, has taken about 230 ns, before any writes.
 
 The budget covers all of the recorder but a few fixed fields. It doesn't cover reports or journals.
 Exporting a report or starting a journal allocates its bytes, and reading one of tiny moves takes
@@ -327,6 +327,6 @@ The sessions also check what's proved against a full transcript, with seeks in a
 since any move, and builds that have bugs in known moves.
 
 Each replayed move is checked against a 32-bit fingerprint, which misses a wrong state about once in
-four billion times, so `first_divergence` may then blame a later move, or none. The checksums of reports
-and journals catch accidents and not forgery, so a game's `load` and `replay` should expect any
-bytes.
+four billion times, so `first_divergence` may then blame a later move, or none. The checksums of
+reports and journals catch accidents and not forgery, so a game's `load` and `replay` should expect
+any bytes.
