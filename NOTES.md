@@ -1,5 +1,10 @@
 # Notes
 
+## Open question
+- What if a limit is too small for even the newest checkpoint and the moves since? No report then
+  fits, begins with a checkpoint and ends with the last move. For now the export is refused, and I'm
+  told the least limit that would do. Rules 8 and 9 are about recording, and don't cover this.
+
 ## Rules that always hold
 1. My report begins with a complete checkpoint, and no input or draw is missing after it.
 2. If my game is deterministic, seeking to any move in the report gives exactly the state it had.
@@ -20,6 +25,8 @@
 12. Journaling never changes what the recorder keeps, refuses or exports, and never makes it outgrow
     its budget.
 13. An unfinished move is only run when I ask for that, and later seeks are still exact.
+14. A report is never longer than the limit that I gave.
+15. Exporting with a limit changes nothing in the recorder or its journal.
 
 ## Other rules
 - A checkpoint is taken early once the newest one and the moves since fill over half of the budget.
@@ -31,6 +38,9 @@
   moves beyond a divergence.
 - A report whose `since` is before the history has all of it, and one whose `since` is after it
   starts at the newest checkpoint.
+- A report with a limit starts at the oldest checkpoint from which it fits, but no earlier than it
+  would without the limit. It keeps every later checkpoint, even if more moves would fit without.
+- The memory that an export takes goes with the report's size, and not with the budget or the limit.
 - A journal's start is smaller than the budget. An entry allocates nothing if my buffer has room.
 - An announced move is unfinished until I record it, cancel it or announce another. Only recording
   takes a move number, and its entry has what I recorded, even if the recorder refused it.
