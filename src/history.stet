@@ -205,6 +205,16 @@ pub fn History.report(self, since: Int) -> List<u8> {
   claim result == @excerpt(@start_for(since)).bytes()
   claim result.size < @capacity() * chunks.chunk_size
 
+  start = @starting_checkpoint(since)
+  proof moves.varint_is_short(start.move)
+  reports.framed(start.move, (edit out) => @put_stretches(start, edit out))
+}
+
+fn History.starting_checkpoint(self, since: Int) -> Checkpoint {
+  claim never panics
+  claim terminates
+  claim result == @kept[@start_for(since)].header and @index_of(result) == @start_for(since)
+
   spec var at = 0
   var start = @oldest
   while @after(start) is some(next) and next.move <= since {
@@ -218,8 +228,7 @@ pub fn History.report(self, since: Int) -> List<u8> {
   }
 
   prove at == @start_for(since) and at == @index_of(start)
-  proof moves.varint_is_short(start.move)
-  reports.framed(start.move, (edit out) => @put_stretches(start, edit out))
+  start
 }
 
 fn History.put_stretches(self, start: Checkpoint, edit out: List<u8>) {
