@@ -16,6 +16,7 @@ pub type Options = recorder.Options
 pub type Interval = recorder.Interval
 pub type ReplayPercent = thinning.ReplayPercent
 pub type NoRoom = recorder.NoRoom
+pub type LimitTooSmall = reports.LimitTooSmall
 pub type CannotStart = recorder.CannotStart
 pub type NoJournal = recorder.NoJournal
 pub type NoUnfinishedMove = reports.NoUnfinishedMove

@@ -1,6 +1,7 @@
 test "each failure explains itself" {
   expect "{NoRoom { needed: 2048 }}"
     == "the recorder has no room: a budget of 2048 bytes is enough for the play so far"
+  expect "{LimitTooSmall { needed: 45 }}" == "no report fits the limit: the shortest has 45 bytes"
   expect "{NotRetained { move: 3 }}" == "move 3 isn't in the report"
   expect "{BadReport.not_a_report}" == "this isn't a report"
   expect "{BadReport.unknown_version(2)}" == "the report has version 2, and only 1 can be read"

@@ -11,7 +11,7 @@
 import leb128
 import ./chunks { Chain, Chunk, Place, Pool }
 import ./moves { NewMove, Turn }
-import ./reports { Excerpt, Stretch }
+import ./reports { Excerpt, LimitTooSmall, Stretch }
 import ./thinning { ReplayPercent }
 
 // A checkpoint's header. `log` is where the move after it starts.
@@ -210,6 +210,21 @@ pub fn History.report(self, since: Int) -> List<u8> {
   reports.framed(start.move, (edit out) => @put_stretches(start, edit out))
 }
 
+// Returns the first move of the longest report that fits the limit, and starts no earlier than the
+// one for `since`. It only reads checkpoints' headers, so the play that's left out is never copied.
+pub fn History.first_move_within(self, limit: Int, since: Int) -> Size fails LimitTooSmall {
+  var start = @starting_checkpoint(since)
+  var stretches = @stretches_size(start)
+  loop {
+    size = reports.frame_size(start.move) + stretches
+    if size <= limit { return start.move }
+
+    next = @after(start) else fail LimitTooSmall { needed: size }
+    stretches -= start.stretch_size(next.log)
+    start = next
+  }
+}
+
 fn History.starting_checkpoint(self, since: Int) -> Checkpoint {
   claim never panics
   claim terminates
@@ -296,6 +311,26 @@ fn History.put_stretch(self, start: Checkpoint, edit out: List<u8>) {
   leb128.put(edit out, u64(moves_size))
   prove @pool.chain_of(start.log.chunk) == 0
   @pool.copy_to(start.log.chunk, start.log.offset, moves_size, edit out)
+}
+
+// The number of bytes that `put_stretches` would append.
+fn History.stretches_size(self, start: Checkpoint) -> Int {
+  var size = 0, checkpoint = start
+  while @after(checkpoint) is some(next) {
+    size += checkpoint.stretch_size(next.log)
+    checkpoint = next
+  }
+
+  size + checkpoint.stretch_size(@log_end)
+}
+
+// The size in a report of this checkpoint, and of the moves from there up to `end`.
+fn Checkpoint.stretch_size(self, end: Place) -> Int {
+  moves_size = end.offset - @log.offset
+  moves.varint_size(u64(@state_size))
+    + @state_size
+    + moves.varint_size(u64(moves_size))
+    + moves_size
 }
 
 // Thinning comes first, since it loses no play.

@@ -4,7 +4,7 @@ import ./chunks
 import ./history { History }
 import ./journals { Entry, Journal, Writer }
 import ./moves { NewMove, Turn }
-import ./reports { NoUnfinishedMove, Report }
+import ./reports { LimitTooSmall, NoUnfinishedMove, Report }
 import ./thinning { ReplayPercent }
 
 // A number of bytes. The upper limit lets chunks be numbered in 32 bits.
@@ -232,6 +232,12 @@ pub fn Recorder.report(self, since: Int = 0) -> List<u8> {
   }
 
   @history.report(since)
+}
+
+// Returns what `report` would, less as few of its oldest stretches as it takes to fit in `limit`
+// bytes. It fails if even the newest checkpoint and the moves since don't fit.
+pub fn Recorder.report_within(self, limit: Int, since: Int = 0) -> List<u8> fails LimitTooSmall {
+  @report(since: @history.first_move_within(limit, since))
 }
 
 // Starts a journal, and returns its start, which holds the whole history in fewer bytes than the

@@ -57,6 +57,13 @@ BadReport is Shown {
   }
 }
 
+// Even the shortest report, from the newest checkpoint on, takes `needed` bytes.
+pub data LimitTooSmall { needed: Int }
+
+LimitTooSmall is Shown {
+  fn text(self) -> Text { "no report fits the limit: the shortest has {@needed} bytes" }
+}
+
 // Returns a report whose stretches are whatever `put_stretches` appends.
 pub fn framed(first_move: Size, put_stretches: fn(edit List<u8>)) -> List<u8> {
   var out = copy magic.bytes
@@ -65,6 +72,11 @@ pub fn framed(first_move: Size, put_stretches: fn(edit List<u8>)) -> List<u8> {
   put_stretches(edit out)
   out.put_le32(crc.crc32(0, out))
   out
+}
+
+// The size of a report, apart from its stretches.
+pub fn frame_size(first_move: Size) -> Int {
+  header_size + moves.varint_size(u64(first_move)) + checksum_size
 }
 
 pub fn Report.read(bytes: [u8]) -> Report fails BadReport {

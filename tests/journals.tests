@@ -5,11 +5,11 @@ import retrace {
   Replayer, Report,
 }
 
-data Dial { angle: u8 = 0 }
+pub data Dial { angle: u8 = 0 }
 
 fn Dial.turn(edit self, steps: u8, roll: Int) { @angle = @angle +% steps *% u8.wrap(roll) }
 
-Dial is Game {
+pub Dial is Game {
   fn save(self, edit out: List<u8>) { out.push(@angle) }
 
   fn load(edit self, state: [u8]) -> Bool {
@@ -24,22 +24,22 @@ Dial is Game {
 }
 
 // A game, the file that it appends its journal to, and where the start and each entry end in that.
-data Session { dial: Dial, recorder: Recorder, file: List<u8>, ends: List<Size> }
+pub data Session { dial: Dial, recorder: Recorder, file: List<u8>, ends: List<Size> }
 
-fn Session.new(angle: u8 = 0) -> Session {
+pub fn Session.new(angle: u8 = 0) -> Session {
   var recorder = Recorder.new(4096, [angle])
   file = recorder.start_journal()
   Session { dial: Dial { angle }, recorder, ends: [file.size], file }
 }
 
 // Records input 7 with the draw 3.
-fn Session.record(edit self) {
+pub fn Session.record(edit self) {
   @dial.turn(7, 3)
   @recorder.record_with_entry([7], [3], [@dial.angle], edit @file)
   @ends.push(@file.size)
 }
 
-fn Session.announce(edit self, input: [u8], draws: [u64]) {
+pub fn Session.announce(edit self, input: [u8], draws: [u64]) {
   @recorder.announce(input, edit @file)
   @ends.push(@file.size)
   for draw in draws {
@@ -49,7 +49,7 @@ fn Session.announce(edit self, input: [u8], draws: [u64]) {
 }
 
 // Each plain move has three entries, so the one that records move n ends at `ends[3 * n]`.
-fn Session.play_plain(edit self, count: Size) {
+pub fn Session.play_plain(edit self, count: Size) {
   for _ in 0..count {
     @announce([7], [3])
     @record()
@@ -78,16 +78,16 @@ fn ending_of(file: [u8]) -> Ending {
   ending
 }
 
-fn moves_in(report: Report) -> (Int, Int) { (report.first_move(), report.last_move()) }
+pub fn moves_in(report: Report) -> (Int, Int) { (report.first_move(), report.last_move()) }
 
 fn checkpoints_in(report: Report) -> List<Int> { report.checkpoints.map(kept => Int(kept.move)) }
 
-fn angle_after(edit replayer: Replayer<Dial>, move: Int) -> u8 {
+pub fn angle_after(edit replayer: Replayer<Dial>, move: Int) -> u8 {
   replayer.seek(move)
   replayer.game.angle
 }
 
-fn zeros(size: Size) -> List<u8> { List.filled(size, u8(0)) }
+pub fn zeros(size: Size) -> List<u8> { List.filled(size, u8(0)) }
 
 fn flipped(bytes: [u8], at: Int, bit: Int) -> List<u8> {
   var damaged = copy bytes

@@ -1,0 +1,98 @@
+// Reports with a size limit, through the package as a user sees it.
+
+import retrace { LimitTooSmall, NoRoom, NotRetained, Recorder, Replayer, Report }
+import ./journals { Dial, Session, angle_after, moves_in, zeros }
+
+// Each plain move has the input 7 and the draw 3, and turns README.md's dial by 21.
+pub fn after_plain_moves(count: Size, budget: Size = 4096) -> Recorder {
+  var recorder = Recorder.new(budget, [0])
+  for move in 1..=count { recorder.record([7], [3], [u8.wrap(21 * move)]) }
+  recorder
+}
+
+// A report's size, and its first and last moves.
+pub fn extent_of(bytes: [u8]) -> (Int, Int, Int) {
+  (first, last) = moves_in(Report.read(bytes))
+  (bytes.size, first, last)
+}
+
+test "a report that fits is just the one with no limit" {
+  recorder = after_plain_moves(100)
+  bytes = recorder.report_within(each(825, 4096, 1_000_000, Int.max_value()))
+  expect bytes == recorder.report() and extent_of(bytes) == (825, 0, 100)
+  expect extent_of(after_plain_moves(0).report_within(13)) == (13, 0, 0)
+}
+
+test "a report that doesn't fit loses its oldest stretches, and the rest can be replayed" {
+  recorder = after_plain_moves(100)
+  whole = recorder.report()
+  bytes = recorder.report_within(each(565, 570, 824))
+  expect extent_of(bytes) == (565, 32, 100)
+
+  var replayer = Replayer.new(Report.read(bytes), Dial {})
+  expect replayer.first_divergence() is none
+  expect angle_after(edit replayer, 32) == 160 and angle_after(edit replayer, 100) == 52
+  expect replayer.seek(31) fails NotRetained { move: 31 }
+
+  expect extent_of(recorder.report_within(each(305, 564))) == (305, 64, 100)
+  expect recorder.report() == whole and whole.size == 825
+}
+
+test "a limit may shorten a report since a move, and never lengthens it" {
+  recorder = after_plain_moves(100)
+  bytes = recorder.report_within(825, since: 64)
+  expect extent_of(bytes) == (305, 64, 100)
+  expect recorder.report_within(305, since: 32) == bytes
+}
+
+test "a limit applies to a history that has been thinned and cut" {
+  recorder = after_plain_moves(10_000)
+  expect moves_in(Report.read(recorder.report_within(3247))) == (9600, 10_000)
+  expect recorder.report_within(1183) == recorder.report(since: 9856)
+
+  bytes = recorder.report_within(2219)
+  expect extent_of(bytes) == (2219, 9728, 10_000)
+  var replayer = Replayer.new(Report.read(bytes), Dial {})
+  expect angle_after(edit replayer, 10_000) == 80
+}
+
+test "a limit applies after a refused move" {
+  var recorder = after_plain_moves(100)
+  expect recorder.record(zeros(5000), [], [52]) fails NoRoom { .. }
+  expect extent_of(recorder.report_within(305)) == (305, 64, 100)
+}
+
+test "exporting with a limit leaves out an unfinished move, and changes nothing in the journal" {
+  var session = Session.new()
+  session.play_plain(100)
+  session.announce([9], [])
+  var exported_nothing = copy session
+
+  bytes = session.recorder.report_within(305)
+  expect extent_of(bytes) == (305, 64, 100) and Report.read(bytes).unfinished is none
+  expect session.recorder.report_within(0) fails LimitTooSmall { .. }
+
+  finish_move_101(edit session)
+  finish_move_101(edit exported_nothing)
+  expect session.file == exported_nothing.file
+}
+
+fn finish_move_101(edit session: Session) {
+  session.recorder.announce_draw(5, edit session.file)
+  session.recorder.record_with_entry([9], [5], [97], edit session.file)
+}
+
+test "a limit that no report fits is refused, and names the least that would do" {
+  recorder = after_plain_moves(100)
+  limit = each(Int.min_value(), -1, 0, 13, 44)
+  expect recorder.report_within(limit, since: each(0, 100)) fails LimitTooSmall { needed: 45 }
+  expect extent_of(recorder.report_within(45)) == (45, 96, 100)
+  expect after_plain_moves(0).report_within(12) fails LimitTooSmall { needed: 13 }
+}
+
+test "the size counts the number of the move that the shortened report starts at" {
+  // Move 128 is the first whose number takes two bytes.
+  recorder = after_plain_moves(160)
+  expect extent_of(recorder.report_within(274)) == (274, 128, 160)
+  expect extent_of(recorder.report_within(273)) == (14, 160, 160)
+}
