@@ -63,6 +63,26 @@ pub fn Recorder.needed(self) -> Int {
   needed
 }
 
+// The size of a report that starts at this checkpoint. Its header and checksum take 9 bytes.
+pub fn Recorder.report_size(self, first_move: Int) -> Int {
+  starts = @checkpoints.filter(move => move >= first_move)
+  var size = 9 + digits(u64(first_move))
+  for i, start in starts {
+    end = starts.get(i + 1) else @last_move
+    for part in [@state_sizes[start], @move_sizes[start + 1..end + 1].sum()] {
+      size += digits(u64(part)) + part
+    }
+  }
+
+  size
+}
+
+// The move that a report with a limit starts at, or none if no report fits.
+pub fn Recorder.first_move_within(self, limit: Int, since: Int) -> Int? {
+  earliest = @checkpoints.last_where(move => move <= since) else @checkpoints[0]
+  @checkpoints.first_where(move => move >= earliest and @report_size(move) <= limit)
+}
+
 fn Recorder.give_one_up(edit self) {
   for i in 1..@checkpoints.size - 1 {
     gap = @checkpoints[i + 1] - @checkpoints[i - 1]

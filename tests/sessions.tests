@@ -3,7 +3,8 @@
 
 import random
 import retrace {
-  Draws, Game, NoRoom, NotRetained, Options, Recorder, Replayer, ReplayPercent, Report,
+  Draws, Game, LimitTooSmall, NoRoom, NotRetained, Options, Recorder, Replayer, ReplayPercent,
+  Report,
 }
 import xxh
 import ./plain
@@ -168,6 +169,36 @@ test "a report since any move starts at that move's checkpoint, and leaves out n
     for number in start + 1..=report.last_move() {
       move = try report.move(number)
       expect move.input == played[number].input and move.draws() == played[number].draws
+    }
+  }
+}
+
+test "a report with a limit starts where a plain version says, or is refused if none fits" (
+  shape: Shape,
+  checkpoint_every: ShortInterval,
+  replay_percent: ReplayPercent,
+  seed: u64,
+) {
+  var recorder = Recorder.new(shape.budget, [], Options { checkpoint_every, replay_percent })
+  var model = plain.Recorder.new(shape.budget, checkpoint_every, replay_percent, 0)
+  var rng = random.new(seed)
+  for now, move in transcript(shape, seed)[1..] {
+    _ = offer(edit recorder, move)
+    _ = model.record(move.input, move.draws, move.state.size)
+    if now % 20 != 0 { continue }
+
+    // The answer only changes at the size of a report from some checkpoint.
+    exact = model.report_size(try rng.choice(model.checkpoints))
+    least = model.report_size(try model.checkpoints.last())
+    for since in [0, rng.between(recorder.first_move() - 2, recorder.last_move() + 2)] {
+      for limit in [exact - 1, exact, exact + 1, least - 1, least] {
+        if model.first_move_within(limit, since) is some(first_move) {
+          bytes = recorder.report_within(limit, since)
+          expect bytes.size <= limit and bytes == recorder.report(since: first_move)
+        } else {
+          expect recorder.report_within(limit, since) fails LimitTooSmall { needed: least }
+        }
+      }
     }
   }
 }
