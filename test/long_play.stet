@@ -52,7 +52,27 @@ fn record(trial: Trial) -> List<u8> {
   bytes = recorder.report()
   Console.print("  {(played - start).micros() * 1000 / trial.moves} ns to play and record a move")
   Console.print("  {Clock.monotonic() - played} to export {bytes.size} bytes")
+  export_within(recorder, attachment_limit)
+  export_within(recorder, bytes.size - 1)
   bytes
+}
+
+const attachment_limit = 64 << 10
+
+fn export_within(recorder: Recorder, limit: Int) {
+  start = Clock.monotonic()
+  bytes = recorder.report_within(limit)
+  Console.print(
+    "  {Clock.monotonic() - start} to export {bytes.size} bytes with a limit of {limit}"
+  )
+
+  report = Report.read(bytes)
+  if bytes.size > limit { panic("the report is over its limit") }
+  if report.last_move() != recorder.last_move() { panic("the report lacks the last move") }
+  if report.first_move() > recorder.first_move()
+      and recorder.report(since: report.first_move() - 1).size <= limit {
+    panic("a longer report would have fitted")
+  }
 }
 
 fn replay(trial: Trial, bytes: [u8]) {

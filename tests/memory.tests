@@ -3,6 +3,7 @@
 
 import retrace { Options, Recorder }
 import sim
+import ./limits { after_plain_moves, extent_of }
 
 fn allocated_by_new(budget: Size, state_size: Size, options: Options) -> Int {
   state = List.filled(state_size, u8(0))
@@ -46,4 +47,18 @@ test "an entry allocates nothing if the buffer has just enough room" {
   out.reserve_exact(entries.size)
   expect sim.bytes_allocated(() => journal_three_moves(edit recorder, large, edit out)) == 0
   expect out == entries and recorder.last_move() == 2 and recorder.moves_played == 3
+}
+
+test "a small report from a large recorder takes memory by its own size" {
+  set_time_limit(120s)
+  recorder = after_plain_moves(5_000_000, budget: 64 << 20)
+  var bytes = List<u8>()
+  expect sim.bytes_allocated(() => { bytes = recorder.report_within(65_016) }) < 1 << 20
+  expect extent_of(bytes) == (65_016, 4_992_000, 5_000_000)
+
+  // Nor does it go by the limit, which may be far larger than the report.
+  for (limit, since) in [(300, 0), (32 << 20, 4_999_968), (32 << 20, 4_992_000)] {
+    allocated = sim.bytes_allocated(() => { bytes = recorder.report_within(limit, since) })
+    expect allocated <= 5 * bytes.size
+  }
 }
