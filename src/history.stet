@@ -213,15 +213,53 @@ pub fn History.report(self, since: Int) -> List<u8> {
 // Returns the first move of the longest report that fits the limit, and starts no earlier than the
 // one for `since`. It only reads checkpoints' headers, so the play that's left out is never copied.
 pub fn History.first_move_within(self, limit: Int, since: Int) -> Size fails LimitTooSmall {
+  spec shortest = @report_bytes(@last_move)
+
+  claim never allocates
+  claim never panics
+  claim terminates
+  claim if succeeds {
+    @report_bytes(result).size <= limit
+      and @kept_moves()[@start_for(result)] == result
+      and @start_for(since) <= @start_for(result)
+  }
+
+  claim every move: Int {
+    if move >= since and @report_bytes(move).size <= limit {
+      succeeds and @start_for(result) <= @start_for(move)
+    }
+  }
+
+  claim fails == (limit < shortest.size)
+  claim if fails LimitTooSmall(refusal) { refusal.needed == shortest.size }
+
+  spec var at = @start_for(since)
   var start = @starting_checkpoint(since)
   var stretches = @stretches_size(start)
+  prove @start_for(@last_move) == @kept.size - 1
+  prove every move: Int {
+    if move >= since { @start_for(since) <= @start_for(move) }
+  }
+
   loop {
+    invariant @start_for(since) <= at < @kept.size and start == @kept[at].header
+    invariant stretches == @size_from(at)
+    invariant every passed in @start_for(since)..at { @report_size(passed) > limit }
+    decreases @last_move - start.move
+
+    proof size_of_report(self, at)
+    proof size_of_stretch(self, at)
+    proof stretches_are_bounded(self, at)
+    proof the_newest_report_is_shortest(self, at)
+    prove @start_for(start.move) == at
     size = reports.frame_size(start.move) + stretches
+    prove size == @report_size(at)
     if size <= limit { return start.move }
 
     next = @after(start) else fail LimitTooSmall { needed: size }
     stretches -= start.stretch_size(next.log)
     start = next
+    spec at += 1
   }
 }
 
@@ -315,12 +353,28 @@ fn History.put_stretch(self, start: Checkpoint, edit out: List<u8>) {
 
 // The number of bytes that `put_stretches` would append.
 fn History.stretches_size(self, start: Checkpoint) -> Int {
+  spec index = @index_of(start)
+
+  proved require @is_kept(start)
+  claim never panics
+  claim terminates
+  claim result == @size_from(index)
+
+  proof stretches_are_bounded(self, index)
+  spec var at = index
   var size = 0, checkpoint = start
   while @after(checkpoint) is some(next) {
+    invariant index <= at < @kept.size and checkpoint == @kept[at].header
+    invariant size >= 0 and size + @size_from(at) == @size_from(index)
+    decreases @last_move - checkpoint.move
+
+    proof size_of_stretch(self, at)
     size += checkpoint.stretch_size(next.log)
     checkpoint = next
+    spec at += 1
   }
 
+  proof size_of_stretch(self, at)
   size + checkpoint.stretch_size(@log_end)
 }
 
@@ -527,6 +581,24 @@ internal spec fn History.excerpt(self, start: Int) -> Excerpt {
   Excerpt { played: @played, starts: @kept_moves()[start..], last_move: @last_move }
 }
 
+internal spec fn History.report_bytes(self, since: Int) -> List<u8> {
+  @excerpt(@start_for(since)).bytes()
+}
+
+// The size of the report that starts at the checkpoint in this position.
+spec fn History.report_size(self, start: Int) -> Int {
+  require 0 <= start < @kept.size
+
+  @excerpt(start).bytes().size
+}
+
+// The size of the stretches from this position on.
+spec fn History.size_from(self, index: Int) -> Int {
+  require index >= 0
+
+  @excerpt(0).stretches_from(index).size
+}
+
 spec fn History.is_kept(self, checkpoint: Checkpoint) -> Bool {
   any kept in @kept { kept.header == checkpoint }
 }
@@ -622,5 +694,80 @@ spec fn have_short_gaps(kept: [Kept], now: Int, longest_wait: Int, percent: Int)
 spec fn are_linked(kept: [Kept], chains: [Chain]) -> Bool {
   every at in 1..kept.size {
     chains.get(kept[at - 1].chain) is some(chain) and chain.next == kept[at].header.first
+  }
+}
+
+// A stretch's size follows from two checkpoints' headers.
+proof fn size_of_stretch(history: History, at: Int) {
+  require 0 <= at < history.kept.size
+
+  spec start = history.kept[at].header
+  spec end = history.kept.get(at + 1)?.header.log else history.log_end
+  spec moves_size = end.offset - start.log.offset
+
+  claim moves_size >= 0 and (at + 1 == history.kept.size or moves_size >= 6)
+  claim history.size_from(at)
+    == leb128.encoding(start.state_size).size
+      + start.state_size
+      + leb128.encoding(moves_size).size
+      + moves_size
+      + history.size_from(at + 1)
+
+  end_move = history.kept.get(at + 1)?.header.move else history.last_move
+  moves.split_turns(history.played, start.move + 1, end_move + 1)
+  prove moves.turns_bytes(history.stretch(at).turns).size == moves_size
+  prove history.excerpt(0).stretch(at) == history.stretch(at)
+}
+
+proof fn size_of_report(history: History, at: Int) {
+  require 0 <= at < history.kept.size
+  claim history.report_size(at)
+    == 9 + leb128.encoding(history.kept[at].header.move).size + history.size_from(at)
+
+  stretches_ignore_the_start(history, at, at)
+}
+
+proof fn stretches_ignore_the_start(history: History, start: Int, at: Int) {
+  require 0 <= start < history.kept.size, start <= at <= history.kept.size
+  decreases history.kept.size - at
+  claim history.excerpt(start).stretches_from(at - start) == history.excerpt(0).stretches_from(at)
+
+  if at < history.kept.size {
+    stretches_ignore_the_start(history, start, at + 1)
+    prove history.excerpt(start).stretch(at - start) == history.excerpt(0).stretch(at)
+  }
+}
+
+// So adding up sizes can't overflow.
+proof fn stretches_are_bounded(history: History, at: Int) {
+  require 0 <= at < history.kept.size
+  decreases history.kept.size - at
+  claim history.size_from(at)
+    <= history.kept[at..].sum(kept => kept.chunks()) * chunks.chunk_size
+      + history.log_end.offset
+      - history.kept[at].header.log.offset
+  claim history.size_from(at) <= 1 << 57
+
+  size_of_stretch(history, at)
+  start = history.kept[at].header
+  end = history.kept.get(at + 1)?.header.log else history.log_end
+  moves.varint_is_short(start.state_size)
+  moves.varint_is_short(Size(end.offset - start.log.offset))
+  if at + 1 < history.kept.size { stretches_are_bounded(history, at + 1) }
+  prove history.kept[at..].sum(kept => kept.chunks()) <= history.kept.sum(kept => kept.chunks())
+}
+
+// A later start may take up to 8 bytes more to number, but each stretch before it has at least 8.
+proof fn the_newest_report_is_shortest(history: History, at: Int) {
+  require 0 <= at < history.kept.size
+  decreases history.kept.size - at
+  claim history.report_size(history.kept.size - 1) <= history.report_size(at)
+
+  if at + 1 < history.kept.size {
+    the_newest_report_is_shortest(history, at + 1)
+    size_of_stretch(history, at)
+    size_of_report(history, at)
+    size_of_report(history, at + 1)
+    moves.varint_is_short(history.kept[at + 1].header.move)
   }
 }

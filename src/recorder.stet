@@ -211,6 +211,7 @@ pub fn Recorder.report(self, since: Int = 0) -> List<u8> {
   claim never panics
   claim terminates
   claim result.size < @budget
+  claim result == @history.report_bytes(since)
 
   // It can be read, and each state, input and draw in it is the one that was played.
   claim report.is_true_to(@played)
@@ -237,6 +238,35 @@ pub fn Recorder.report(self, since: Int = 0) -> List<u8> {
 // Returns what `report` would, less as few of its oldest stretches as it takes to fit in `limit`
 // bytes. It fails if even the newest checkpoint and the moves since don't fit.
 pub fn Recorder.report_within(self, limit: Int, since: Int = 0) -> List<u8> fails LimitTooSmall {
+  spec shortest = @history.report_bytes(@last_move())
+
+  claim never panics
+  claim terminates
+  claim if succeeds { result.size <= limit }
+  claim if @history.report_bytes(since).size <= limit {
+    succeeds and result == @history.report_bytes(since)
+  }
+
+  // It's an ordinary report, so only the oldest play can be missing from it.
+  claim if succeeds {
+    report = Report.read(result)
+    result == @history.report_bytes(report.first_move())
+      and @history.start_for(report.first_move()) >= @history.start_for(since)
+      and report.last_move() == @last_move()
+      and report.is_true_to(@played)
+  }
+
+  // No move is left out that a report within the limit could have had.
+  claim every move: Int {
+    if move >= since and @history.report_bytes(move).size <= limit {
+      succeeds and Report.read(result).first_move() <= max(move, @first_move())
+    }
+  }
+
+  // A refusal names the least limit that would do.
+  claim fails == (limit < shortest.size)
+  claim if fails LimitTooSmall(refusal) { refusal.needed == shortest.size }
+
   @report(since: @history.first_move_within(limit, since))
 }
 
