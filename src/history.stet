@@ -236,7 +236,6 @@ pub fn History.first_move_within(self, limit: Int, since: Int) -> Size fails Lim
   spec var at = @start_for(since)
   var start = @starting_checkpoint(since)
   var stretches = @stretches_size(start)
-  prove @start_for(@last_move) == @kept.size - 1
   prove every move: Int {
     if move >= since { @start_for(since) <= @start_for(move) }
   }
@@ -716,7 +715,6 @@ proof fn size_of_stretch(history: History, at: Int) {
   end_move = history.kept.get(at + 1)?.header.move else history.last_move
   moves.split_turns(history.played, start.move + 1, end_move + 1)
   prove moves.turns_bytes(history.stretch(at).turns).size == moves_size
-  prove history.excerpt(0).stretch(at) == history.stretch(at)
 }
 
 proof fn size_of_report(history: History, at: Int) {
@@ -732,10 +730,7 @@ proof fn stretches_ignore_the_start(history: History, start: Int, at: Int) {
   decreases history.kept.size - at
   claim history.excerpt(start).stretches_from(at - start) == history.excerpt(0).stretches_from(at)
 
-  if at < history.kept.size {
-    stretches_ignore_the_start(history, start, at + 1)
-    prove history.excerpt(start).stretch(at - start) == history.excerpt(0).stretch(at)
-  }
+  if at < history.kept.size { stretches_ignore_the_start(history, start, at + 1) }
 }
 
 // So adding up sizes can't overflow.
@@ -750,9 +745,7 @@ proof fn stretches_are_bounded(history: History, at: Int) {
 
   size_of_stretch(history, at)
   start = history.kept[at].header
-  end = history.kept.get(at + 1)?.header.log else history.log_end
   moves.varint_is_short(start.state_size)
-  moves.varint_is_short(Size(end.offset - start.log.offset))
   if at + 1 < history.kept.size { stretches_are_bounded(history, at + 1) }
   prove history.kept[at..].sum(kept => kept.chunks()) <= history.kept.sum(kept => kept.chunks())
 }
@@ -766,7 +759,6 @@ proof fn the_newest_report_is_shortest(history: History, at: Int) {
   if at + 1 < history.kept.size {
     the_newest_report_is_shortest(history, at + 1)
     size_of_stretch(history, at)
-    size_of_report(history, at)
     size_of_report(history, at + 1)
     moves.varint_is_short(history.kept[at + 1].header.move)
   }
