@@ -7,7 +7,7 @@ a crash or a hang, the game also keeps a [journal](#surviving-a-crash).
 Add it with `stet add DIR games/retrace`, where DIR is this folder.
 
 ```stet
-import games/retrace { Draws, Game, NoRoom, Recorder, Replayer, Report }
+import games/retrace { Draws, Game, LimitTooSmall, NoRoom, Recorder, Replayer, Report }
 
 // A move turns a dial by the player's input times a roll of a die.
 data Dial { angle: u8 = 0 }
@@ -38,7 +38,8 @@ fn main() {
     recorder.record([7], [u64(roll)], [dial.angle]) catch NoRoom(e) { Log.line("{e}") }
   }
 
-  bytes = recorder.report()
+  // This bug form takes 2,048 bytes at most. `recorder.report()` would give the whole history.
+  bytes = recorder.report_within(2048) catch LimitTooSmall(e) { return Log.line("{e}") }
 
   // On the developer's machine:
   var replayer = Replayer.new(Report.read(bytes), Dial {})
@@ -63,16 +64,29 @@ during which a game crashed.
 | `Recorder.new(budget, state, options)` | Allocates up to `budget` bytes, once, or fails with `NoRoom`. `options` may be left out. |
 | `recorder.record(input, draws, state)` | Records a move, given the state after it. It takes checkpoints as they fall due. |
 | `recorder.report(since: move)` | Exports the history in fewer bytes than the budget. `since` is optional, and leaves out what isn't needed from that move on. |
+| `recorder.report_within(limit, since: move)` | Exports that report in at most `limit` bytes, leaving out the oldest play if it has to, or fails with `LimitTooSmall`. `since` is optional. See [below](#fitting-a-size-limit). |
 | `Report.read(bytes)` | Checks a report, or fails with `BadReport`. The format is in src/reports.stet. |
 | `first_move()`, `last_move()` | The moves that can be reached, in a recorder or a report. |
 | `report.move(n)` | The input, draws and fingerprint of any of them but the first. |
 | `replayer.seek(n)` | Puts `replayer.game` in its state after move n, or fails with `NotRetained` or `Divergence`. |
 | `replayer.first_divergence()` | Reruns everything, and returns the first move whose state or draws differ, and how. |
 
-A program that has `must not panic` can't call `Recorder.new`, `record` or `report`, or keep a
+A program that has `must not panic` can't call `Recorder.new` or `record`, export a report or keep a
 journal, since that line also rejects the guards and `panic` calls inside this package. Use
 `must only panic explicitly` instead. Your own guards are still proved, and "What's proved" gives
 the recorder's one panic.
+
+## Fitting a size limit
+A report has to begin with a checkpoint, so `report_within` starts at the oldest one from which the
+rest fits, and keeps everything after it. Older checkpoints are further apart, so the report may be
+well under the limit. One that already fits is just what `report` gives.
+
+If even the newest checkpoint and the moves since don't fit, it fails with `LimitTooSmall`, whose
+`needed` is the least limit that would do just then. Allow for a state and `checkpoint_every` moves,
+and some tens of bytes more. A checkpoint that's late for lack of room can leave more moves.
+
+The memory that it takes goes with the report's size. Its time also goes with the number of
+checkpoints: 64 KiB from a full budget of 64 MiB has taken 7 ms, or 55 ms with one after every move.
 
 ## Surviving a crash
 A journal is bytes that the game appends to a file as it plays. The package touches no file itself.
@@ -267,6 +281,12 @@ state has been larger than the starting one, and no encoded move over 64 bytes.
   played.
 - In a small play, a seek replays fewer than `checkpoint_every` moves, or else at most
   `replay_percent` of the move's age.
+- A report with a limit is never longer than that, and is the one with no limit if that fits.
+  Otherwise it's the report since the oldest later checkpoint from which it fits, and so still ends
+  with the last move. It's refused exactly when the report from the newest checkpoint is over the
+  limit, and the refusal names that report's size.
+- `report_within` always ends, never panics, and allocates nothing to choose where to start. It can
+  only read the recorder, so the compiler rules out any change to that or its journal.
 - No bytes can make `Report.read` panic or hang. A report that it accepts has the right header and
   CRC-32, a first checkpoint, and a move for every number from there to its last.
 
@@ -318,13 +338,15 @@ once.
   journal, and a damaged start. They have 32 bits, so they miss about one in four billion.
 - That an entry allocates nothing if the buffer has room (tests/memory.tests), and that a journal
   which is replaced when due stays short. test/long_journal.stet checks that over a million moves.
+- That the memory for a report with a limit goes with its size. tests/memory.tests counts it for
+  small reports from a budget of 64 MiB.
 - That a real crash can be replayed from a file. test/crash.sh runs the example above.
 - That `Recorder.new` allocates no more than its budget. Its chunks are proved to fit, and
   tests/memory.tests counts every byte that it asks for. On Linux, test/peak_memory.stet checks that
   over 10 million moves, a program peaks at most 68 MiB higher with 64 MiB than with 4 KiB.
 
 The sessions also check what's proved against a full transcript, with seeks in any order, reports
-since any move, and builds that have bugs in known moves.
+since any move or with a limit, and builds that have bugs in known moves.
 
 Each replayed move is checked against a 32-bit fingerprint, which misses a wrong state about once in
 four billion times, so `first_divergence` may then blame a later move, or none. The checksums of
