@@ -37,6 +37,9 @@ These follow the tickets, but could hurt a user. The game is the dial, with the 
 5. **Journals with the same start can't be told apart,** such as those of two runs from the same
    first board. A new start followed by an earlier run's 50 entries recovers as 50 moves, with
    nothing ignored. That takes a file that's overwritten in place, which README.md forbids.
+6. **Stepping through a report never reruns a move that has a checkpoint.** With the bug in move 64
+   of 100, seeks to 0, 1, 2 and so on to 100 all succeed, since the seek to 64 loads its checkpoint.
+   With the bug in move 63, that seek fails. `first_divergence` finds both. README.md now says so.
 
 The open question in NOTES.md stands. A limit that's too small was refused just as it says.
 
