@@ -189,7 +189,7 @@ fn main() {
 | `recorder.announce(input, edit out)` | Announces a move, which is optional. It's *unfinished* until it's recorded or canceled, or another is announced. |
 | `recorder.announce_draw(draw, edit out)`, `recorder.cancel(edit out)` | Add a draw to the unfinished move, or take that move back. With none, they fail with `NoUnfinishedMove`. |
 | `recorder.record_with_entry(input, draws, state, edit out)` | Does what `record` does. Its entry has this move, whatever was announced, and any checkpoint taken with it. A move that fails with `NoRoom` has its entry too. |
-| `recorder.is_fresh_journal_due()` | Whether one could be started, and the entries since the last start total the budget or more. Starting one each time keeps the file to about twice the budget. |
+| `recorder.is_fresh_journal_due()` | Whether one could be started, and the entries since the last start total the budget or more. Starting one each time keeps the file to about twice the budget, unless move after move is refused. |
 | `Recovery.read(bytes)` | Returns a `report` and `ignored_bytes`. It stops at the first entry that's cut short, damaged, out of its place or from a journal with a different start. It fails with `BadJournal` if the start is cut short or damaged. The format is in src/journals.stet. |
 | `report.unfinished` | The unfinished move's `number`, `input` and `draws` so far, if there is one. `seek` and `first_divergence` never run it. |
 | `replayer.run_unfinished()` | Seeks to the last move, runs the unfinished one, and leaves `replayer.game` as that left it. It returns none if the move finished with every draw used, or else `:extra_draw`, `:unused_draw` or `:draw_out_of_range`. It fails with `NoUnfinishedMove`, or with the seek's `Divergence`, without running the move. |
@@ -247,44 +247,51 @@ Exporting a report or starting a journal allocates its bytes, and reading one of
 about seven times its size again.
 
 ## What's proved
-These hold for any budget, options and play, short of running out of memory. They take the claims of
-Stet's own libraries as given. A *small* play is one with a budget of 2 KiB or more, in which no
-state or encoded move has taken over a fifth of it. In a *steady* play, whatever its budget, no
-state has been larger than the starting one, and no encoded move over 64 bytes.
+These hold for any play, short of running out of memory, and take the claims of Stet's own libraries
+as given. The budget has to be from 0 to 256 GiB, `checkpoint_every` at least 1, and
+`replay_percent` from 1 to 100. Any other value panics in the code that passes it.
+
+Some rules only hold for one or both of these kinds of play:
+- In a *small* play, the budget is 2 KiB or more, and no state or encoded move is over a fifth of
+  it.
+- In a *steady* play, no state is larger than the starting one, and no encoded move is over 64
+  bytes.
 
 **Recording** (src/recorder.stet, src/history.stet and src/chunks.stet)
-- Each chunk is in just one chain or is free, and none is lost. A kept checkpoint or move keeps its
-  bytes.
+- No chunk is lost or used for two things at once, and a kept checkpoint or move never changes.
 - The history always begins with a complete checkpoint, and has every input and draw after it.
 - Making room never frees the newest checkpoint. It outlasts the next move, unless that move starts
   a new history.
-- A checkpoint is only thinned, or a stretch dropped, while too few chunks are free for what's being
-  added. A stretch is only dropped if no checkpoint may be thinned.
-- A refused move leaves the history as it was, and the next history starts after that move. In a
-  small or steady play, no move is refused and no checkpoint is late.
+- A refused move leaves the history as it was, but the next move that's accepted replaces all of it
+  with a new one, which has just that move's state.
+- Otherwise nothing is thinned or dropped while there's room for what's being added, and old play is
+  only dropped if no checkpoint may be thinned.
+- In a small or steady play, no move is refused and no checkpoint is late.
 - `Recorder.new` fails exactly when the budget is less than 512 bytes plus two and a quarter times
   the starting state's size.
-- In any play, a move is only refused if the budget can't hold it beside the newest checkpoint and
-  the moves since, or can't hold its state when it starts a new history. A checkpoint is only late
-  if it doesn't fit beside those, and only early once they fill over half of the budget. Each of
-  these sums allows a sixteenth, and 350 bytes, for overhead.
+- A move is only refused if it doesn't fit beside the newest checkpoint and the moves since, or if
+  it would start a new history and its state doesn't fit. A checkpoint is only late if it doesn't
+  fit beside those, and only early once they fill over half of the budget. For overhead, add a
+  sixteenth and 350 bytes to what has to fit.
 - A refusal names exactly the sure budget, which is more than the one that it had. If the same play
-  is recorded with that, and any options, nothing is refused up to and including that call. A budget
-  can't be over 256 GiB, so this leaves out a state or a move of over a fifth of that.
+  is recorded with that, and any options, nothing is refused up to and including that call. This
+  leaves out a state or a move of over a fifth of 256 GiB, the largest budget.
 - `Recorder.new`, `record` and `report` always end. They never panic, except that `record` does once
   it has been given over 2^56 bytes of moves in all.
-- Recording a move never allocates or frees memory, in a native build.
+- `record` never allocates or frees memory, in a native build.
 
 **Reports** (src/recorder.stet and src/reports.stet)
-- Whatever its `since`, a report is smaller than the budget, and `Report.read` accepts it. It has
-  every retained move from `since` on, and each state, input and draw in it is the one that was
-  played.
+- A report is smaller than the budget, and `Report.read` accepts it. Each state, input and draw in
+  it is the one that was played.
+- It reaches every retained move from `since` on, up to the last that the recorder accepted. Of its
+  first move it has only the state, so to be sure of move n's input and draws, export since n - 1.
 - In a small play, a seek replays fewer than `checkpoint_every` moves, or else at most
   `replay_percent` of the move's age.
 - A report with a limit is never longer than that, and is the one with no limit if that fits.
-  Otherwise it's the report since the oldest later checkpoint from which it fits, and so still ends
-  with the last move. It's refused exactly when the report from the newest checkpoint is over the
-  limit, and the refusal names that report's size.
+  Otherwise it starts at the oldest checkpoint from which it fits, and keeps all that follows. With
+  a tight limit, that may be just the last move's state, and no move to rerun.
+- A limit is refused exactly when the report from the newest checkpoint is over it, and the refusal
+  names that report's size.
 - `report_within` always ends, never panics, and allocates nothing to choose where to start. It can
   only read the recorder, so the compiler rules out any change to that or its journal.
 - No bytes can make `Report.read` panic or hang. A report that it accepts has the right header and
@@ -297,47 +304,59 @@ state has been larger than the starting one, and no encoded move over 64 bytes.
 - A start is smaller than the budget, and holds the whole history. Each entry says just what its
   call was given, and a move's has a checkpoint exactly when the recorder took one.
 - A start is refused exactly while a move is unfinished or the latest stands refused, and a draw or
-  a cancel exactly when no move is unfinished. Those refusals change nothing. A fresh journal is due
-  exactly when one could be started and the entries total the budget.
+  a cancel exactly when no move is unfinished. Those refusals change nothing.
+- A fresh journal is due exactly when one could be started and the entries total the budget or more.
+  So while every move is refused, as when the state has outgrown the budget, the file keeps growing.
 - A journal that's cut inside its start is refused. Cut anywhere later, it gives the history at its
   start and just what its whole entries say, and the rest is counted as ignored. Each state, input
   and draw is the one that was played, with none missing after a complete checkpoint.
-- The same goes for any damage, so long as what follows the last good entry fails the checksum.
+- Damage has the same effect as a cut there, so long as the checksum catches it.
 - No bytes can make `Recovery.read` panic or hang.
 
 **Replaying** (src/replay.stet and proved.stet)
+
+A game is *deterministic* if it loads a recorded state unchanged, and if from the state before a
+move, with that move's input, it uses up the move's draws and comes to the recorded state. These are
+proved for any game:
 - If the game is deterministic, a seek to any move in a recorder's report succeeds, whatever seeks
-  came before, and the game then saves exactly the bytes that were recorded. `first_divergence`
-  finds nothing. Deterministic means that the game loads a recorded state unchanged, and that from a
-  move's state, input and draws, it uses up the draws and comes to the next state.
-- For any game, `first_divergence` loads the first checkpoint, gives the game each move in order,
-  and stops at the first whose draws or fingerprint differ. It returns that move, and how it
-  differs. A seek does the same from the nearest checkpoint, or from where it is if that's nearer.
-  An extra draw, or one that's out of range, only counts if the game's `replay` fails with it.
+  came before, and the game then saves exactly the bytes that were recorded.
+- A seek starts from the latest checkpoint that isn't after its move, or from where it is if that's
+  nearer. It gives the game each move in order, and stops at the first whose draws or fingerprint
+  differ. It names that move, and how it differs. An extra draw, or one that's out of range, only
+  counts if the game's `replay` fails with it. A seek never reruns a move that has a checkpoint, so
+  use `first_divergence` to check every move.
 - A seek fails with `NotRetained` exactly when its move is outside the report, and then changes
   nothing.
+
+These are only proved with sample games in this package, though your game runs the same code:
+- `first_divergence` reruns every move in that way, from the first checkpoint, and returns the first
+  that differs. It never blames a deterministic game.
 - `run_unfinished` ends by giving the game the unfinished move's input and draws, and returns how
   that went. A deterministic game makes it from exactly the last recorded state, and later seeks are
   still exact. The move isn't run if the seek diverges, and with no such move, nothing changes.
-- No report or journal, even a forged one, can make a replayer panic or hang. That's proved with one
-  small game, and the demo's is proved not to panic on a report. Yours has to be as safe.
+- No report or journal, even a forged one, can make the replayer itself panic or hang. Your game's
+  `load` and `replay` have to be as safe.
+- In a seek or `first_divergence`, the game's `load` gets a checkpoint unchanged, and its `replay`
+  gets a move's input and draws unchanged.
 
-The proofs of replaying take the game's `save`, `load` and `replay` to return, and `save` to depend
-on nothing but the game. They see the game through a proof-only list of those calls, which
-`Replayer.load` and `Replayer.replay` keep, so read those two as part of the claims. With one small
-game, the real calls are also proved to get a checkpoint, or a move's input and draws, unchanged. A
-program that imports the package proves the recorder's inner claims again, which takes some seconds
-once.
+The proofs of replaying assume that the game's `save`, `load` and `replay` return, and that `save`
+depends on nothing but the game. Most of them also trust `Replayer.load` and `Replayer.replay` to
+note each call of the game truly, so read those two as part of the claims.
+
+A program that imports the package proves the recorder's inner claims again. The first time, that
+has taken up to a minute.
 
 ## What's only tested, or checked as it runs
 - Just which checkpoints are kept, such as which one is thinned when several may be. Long random
   sessions compare them with those of a plain recorder.
 - How quick a seek is in a play that isn't small. The same sessions check that.
-- That those checks on a report catch damage, and that the format is the one that's documented.
-- That a journal's checksums catch an entry that's damaged, out of its place or from another
-  journal, and a damaged start. They have 32 bits, so they miss about one in four billion.
-- That an entry allocates nothing if the buffer has room (tests/memory.tests), and that a journal
-  which is replaced when due stays short. test/long_journal.stet checks that over a million moves.
+- That a report's header and CRC-32 catch damage, and that its format is the one that's documented.
+- That a journal's checksums catch a damaged start, and an entry that's damaged, out of its place or
+  from a journal with a different start. They have 32 bits, so they miss about one in four billion.
+  They can't tell apart two journals with the same start, such as two runs from the same board.
+- That an entry allocates nothing if the buffer has room (tests/memory.tests).
+- That a journal which is replaced when due stays short, while no move is refused.
+  test/long_journal.stet checks that over a million moves.
 - That the memory for a report with a limit goes with its size. tests/memory.tests counts it for
   small reports from a budget of 64 MiB.
 - That a real crash can be replayed from a file. test/crash.sh runs the example above.
