@@ -1,10 +1,5 @@
 # Notes
 
-## Open question
-- What if a limit is too small for even the newest checkpoint and the moves since? No report then
-  fits, begins with a checkpoint and ends with the last move. For now the export is refused, and I'm
-  told the least limit that would do. Rules 8 and 9 are about recording, and don't cover this.
-
 ## Rules that always hold
 1. My report begins with a complete checkpoint, and no input or draw is missing after it.
 2. If my game is deterministic, seeking to any move in the report gives exactly the state it had.
