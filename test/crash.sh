@@ -2,17 +2,7 @@
 # Builds the README's second example in a new project, lets it crash, and replays the crash from the
 # file that it left.
 set -eu
-
-package=$(pwd)
-project=$(mktemp -d)
-trap 'rm -rf "$project"' EXIT
-cd "$project"
-
-stet new . tool empty
-echo "  may edit dial.journal, previous.journal" >> package.stet
-stet add "$package" games/retrace
-rm -f src/main.tests
-awk '/^```/ { fences++; next } fences == 3' "$package/README.md" > example
+. test/example.sh
 
 cat > expected <<'END'
 0 bytes were ignored.

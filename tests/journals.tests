@@ -26,8 +26,8 @@ pub Dial is Game {
 // A game, the file that it appends its journal to, and where the start and each entry end in that.
 pub data Session { dial: Dial, recorder: Recorder, file: List<u8>, ends: List<Size> }
 
-pub fn Session.new(angle: u8 = 0) -> Session {
-  var recorder = Recorder.new(4096, [angle])
+pub fn Session.new(angle: u8 = 0, budget: Size = 4096) -> Session {
+  var recorder = Recorder.new(budget, [angle])
   file = recorder.start_journal()
   Session { dial: Dial { angle }, recorder, ends: [file.size], file }
 }
@@ -64,9 +64,9 @@ fn crashed_in_move_41(angle: u8 = 0) -> Session {
 }
 
 // The last move, and the unfinished one's number, input and draws.
-data Ending { last_move: Int, unfinished: (Int, List<u8>, List<u64>)? = none, ignored: Int = 0 }
+pub data Ending { last_move: Int, unfinished: (Int, List<u8>, List<u64>)? = none, ignored: Int = 0 }
 
-fn ending_of(file: [u8]) -> Ending {
+pub fn ending_of(file: [u8]) -> Ending {
   recovery = Recovery.read(file)
   expect recovery.report.first_move() == 0
 
