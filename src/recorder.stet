@@ -82,6 +82,11 @@ pub type Recorder {
     writer.is_in_step(@budget) and writer.written.account().excerpt.played == @played
   }
 
+  // However long a move goes on, it can't fill the disk with its draws.
+  claim if @journal is some(writer) and writer.written.account().unfinished is some(move) {
+    move.draws.size <= @budget
+  }
+
 // Allocates the whole budget, and takes `state` as the checkpoint of move 0.
 //
 // It fails if the budget is less than 512 bytes plus two and a quarter times the state's size.
