@@ -22,6 +22,7 @@
 13. An unfinished move is only run when I ask for that, and later seeks are still exact.
 14. A report is never longer than the limit that I gave.
 15. Exporting with a limit changes nothing in the recorder or its journal.
+16. An unfinished move never puts more draws in my journal than my budget has bytes.
 
 ## Other rules
 - A checkpoint is taken early once the newest one and the moves since fill over half of the budget.

@@ -95,7 +95,7 @@ argument, and it shows the dial before that move, and then panics in the same wa
 
 ```stet
 import io
-import games/retrace { Draws, Game, NoRoom, Recorder, Recovery, Replayer }
+import games/retrace { Draws, Game, NoRoom, Recorder, Recovery, Replayer, TooManyDraws }
 
 data Dial { angle: u8 = 0 }
 
@@ -144,7 +144,7 @@ fn play() {
     append(file, edit entry)
 
     roll = if move <= 1000 { 3 } else { 4 }  // A real game would roll a die.
-    recorder.announce_draw(u64(roll), edit entry)
+    recorder.announce_draw(u64(roll), edit entry) catch TooManyDraws(_) {}  // Play goes on.
     append(file, edit entry)
 
     dial.turn(steps, roll)
@@ -175,7 +175,11 @@ fn investigate() {
   input = move.input.map(byte => Int(byte))
   Console.print("Move {move.number} had the input {input} and the draws {move.draws}.")
   outcome = replayer.run_unfinished()
-  Console.print("The game survived: {outcome?.description else "the move finished"}.")
+  if outcome == :extra_draw {
+    Console.print("The draws ran out before the move finished, so the game may have hung.")
+  } else {
+    Console.print("The game survived: {outcome?.description else "the move finished"}.")
+  }
 }
 
 fn main() {
@@ -187,9 +191,9 @@ fn main() {
 |-|-|
 | `recorder.start_journal()` | Returns a journal's *start*, which holds the whole history in fewer bytes than the budget, and replaces any journal before it. It fails with `CannotStart` while a move is unfinished or the latest move stands refused. |
 | `recorder.announce(input, edit out)` | Announces a move, which is optional. It's *unfinished* until it's recorded or canceled, or another is announced. |
-| `recorder.announce_draw(draw, edit out)`, `recorder.cancel(edit out)` | Add a draw to the unfinished move, or take that move back. With none, they fail with `NoUnfinishedMove`. |
+| `recorder.announce_draw(draw, edit out)`, `recorder.cancel(edit out)` | Add a draw to the unfinished move, or take that move back. With none, they fail with `NoUnfinishedMove`. A move may announce as many draws as the budget has bytes. Each further one fails with `TooManyDraws` and changes nothing, and the move can still be canceled, or recorded with all its draws. |
 | `recorder.record_with_entry(input, draws, state, edit out)` | Does what `record` does. Its entry has this move, whatever was announced, and any checkpoint taken with it. A move that fails with `NoRoom` has its entry too. |
-| `recorder.is_fresh_journal_due()` | Whether one could be started, and the entries since the last start total the budget or more. Starting one each time keeps the file to about twice the budget, unless move after move is refused. |
+| `recorder.is_fresh_journal_due()` | Whether one could be started, and the entries since the last start total the budget or more. |
 | `Recovery.read(bytes)` | Returns a `report` and `ignored_bytes`. It stops at the first entry that's cut short, damaged, out of its place or from a journal with a different start. It fails with `BadJournal` if the start is cut short or damaged. The format is in src/journals.stet. |
 | `report.unfinished` | The unfinished move's `number`, `input` and `draws` so far, if there is one. `seek` and `first_divergence` never run it. |
 | `replayer.run_unfinished()` | Seeks to the last move, runs the unfinished one, and leaves `replayer.game` as that left it. It returns none if the move finished with every draw used, or else `:extra_draw`, `:unused_draw` or `:draw_out_of_range`. It fails with `NoUnfinishedMove`, or with the seek's `Divergence`, without running the move. |
@@ -206,6 +210,19 @@ Each call that takes `out` appends one entry to it, and allocates nothing if it 
 - **What survives a power cut depends on your writes.** The example's entries survive a crash or a
   kill, but a power cut can lose any that weren't synced. Call `file.sync()` as often as you can
   afford to. Recovery gives whatever came before the first entry that was lost.
+
+### How large a journal gets
+Say that you ask after each `record_with_entry` and `cancel`, and start a fresh journal if one is
+due. Each time that one could be started, you're then left with a file of under twice the budget. On
+top of that comes all that's written until the next such time:
+
+- **The move in progress** adds its input, and 7 to 16 bytes for each announced draw. So a move that
+  draws for ever leaves under 18 times the budget, or 9 times if its draws are below 128, plus the
+  entry that announced it. Recording a move adds its whole input, all its draws and any checkpoint,
+  even if the move is far larger than the budget.
+- **Nothing limits the file while no fresh journal can be started.** It keeps growing if move after
+  move is refused, as when the state has outgrown the budget, or if the game keeps announcing moves
+  and never records or cancels one.
 
 ## What's kept
 Moves and checkpoints share one pool of linked 64-byte chunks. A checkpoint is taken after each
@@ -303,10 +320,11 @@ Some rules only hold for one or both of these kinds of play:
   same refusal. These calls always end, and have no panic but `record`'s.
 - A start is smaller than the budget, and holds the whole history. Each entry says just what its
   call was given, and a move's has a checkpoint exactly when the recorder took one.
-- A start is refused exactly while a move is unfinished or the latest stands refused, and a draw or
-  a cancel exactly when no move is unfinished. Those refusals change nothing.
+- An unfinished move never has more draws in the journal than the budget has bytes.
+- A start is refused exactly while a move is unfinished or the latest stands refused, and a cancel
+  exactly when no move is unfinished. A draw is refused exactly when none is, or when that move has
+  as many draws as the budget has bytes. Those refusals change nothing.
 - A fresh journal is due exactly when one could be started and the entries total the budget or more.
-  So while every move is refused, as when the state has outgrown the budget, the file keeps growing.
 - A journal that's cut inside its start is refused. Cut anywhere later, it gives the history at its
   start and just what its whole entries say, and the rest is counted as ignored. Each state, input
   and draw is the one that was played, with none missing after a complete checkpoint.
@@ -355,8 +373,8 @@ has taken up to a minute.
   from a journal with a different start. They have 32 bits, so they miss about one in four billion.
   They can't tell apart two journals with the same start, such as two runs from the same board.
 - That an entry allocates nothing if the buffer has room (tests/memory.tests).
-- That a journal which is replaced when due stays short, while no move is refused.
-  test/long_journal.stet checks that over a million moves.
+- The sizes in "How large a journal gets". test/long_journal.stet checks a million moves, and
+  tests/hangs.tests a move that keeps drawing. test/hang.sh gives the example such a move.
 - That the memory for a report with a limit goes with its size. tests/memory.tests counts it for
   small reports from a budget of 64 MiB.
 - That a real crash can be replayed from a file. test/crash.sh runs the example above.

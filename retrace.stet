@@ -20,6 +20,7 @@ pub type LimitTooSmall = reports.LimitTooSmall
 pub type CannotStart = recorder.CannotStart
 pub type NoJournal = recorder.NoJournal
 pub type NoUnfinishedMove = reports.NoUnfinishedMove
+pub type TooManyDraws = journals.TooManyDraws
 
 // On the developer's machine.
 pub type Report = reports.Report

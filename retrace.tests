@@ -11,6 +11,8 @@ test "each failure explains itself" {
   expect "{CannotStart.move_is_unfinished}"
     == "a journal can't be started while a move is unfinished"
   expect "{NoUnfinishedMove {}}" == "no move is unfinished"
+  expect "{TooManyDraws {}}"
+    == "the unfinished move already has as many draws as the budget has bytes"
   expect "{NoJournal {}}" == "the recorder has no journal: one has to be started"
   expect "{BadJournal.not_a_journal}" == "this isn't a journal"
   expect "{BadJournal.unknown_version(2)}" == "the journal has version 2, and only 1 can be read"

@@ -37,10 +37,22 @@ const cancel_kind: u8 = 5
 
 // ## Writing
 
+// The unfinished move has all the draws that it may announce. It's still unfinished.
+pub data TooManyDraws {}
+
+TooManyDraws is Shown {
+  fn text(self) -> Text {
+    "the unfinished move already has as many draws as the budget has bytes"
+  }
+}
+
 // What a recorder has to remember of its journal, to add to it.
 pub type Writer {
   checksum: u32,
   pub readonly is_move_unfinished: Bool = false,
+
+  // The draws since the latest announcement.
+  pub readonly draw_count: Size = 0,
 
   // How far the entries are from totaling the budget. It's 0 once they do.
   pub readonly budget_left: Size,
@@ -101,18 +113,25 @@ pub fn Writer.announce(edit self, input: [u8], edit out: List<u8>) {
 
   @put_entry(announce_kind, input.size, edit out, (edit fields) => fields.extend(input))
   @is_move_unfinished = true
+  @draw_count = 0
   @written = proof_only(@written.plus(:announced(input)))
 }
 
-pub fn Writer.draw(edit self, draw: u64, edit out: List<u8>) fails NoUnfinishedMove {
-  claim succeeds == old @is_move_unfinished
+pub fn Writer.draw(edit self, draw: u64, budget: Size, edit out: List<u8>)
+    fails NoUnfinishedMove | TooManyDraws {
+  claim (fails NoUnfinishedMove) == (not old @is_move_unfinished)
+  claim (fails TooManyDraws) == (old @is_move_unfinished and old @draw_count >= budget)
   claim if succeeds { @has_added(old self, old out, out, :drew(draw)) }
   claim if fails { identical(self, old self) and out == old out }
 
   if not @is_move_unfinished { fail NoUnfinishedMove {} }
 
+  // A draw takes at least a byte, so the recorder could never keep a move with more.
+  if @draw_count >= budget { fail TooManyDraws {} }
+
   size = moves.varint_size(draw)
   @put_entry(draw_kind, size, edit out, (edit fields) => leb128.put(edit fields, draw))
+  @draw_count += 1
   @written = proof_only(@written.plus(:drew(draw)))
 }
 
@@ -422,6 +441,7 @@ pub spec fn Writer.is_in_step(self, budget: Int) -> Bool {
   account.is_valid
     and @checksum == account.checksum
     and @is_move_unfinished == (account.unfinished is not none)
+    and (if account.unfinished is some(move) { @draw_count == move.draws.size })
     and @budget_left == max(budget - @written.entries_size(), 0)
 }
 
@@ -430,6 +450,8 @@ pub spec fn Writer.has_added(self, before: Writer, was: [u8], now: [u8], entry: 
     and @written == before.written.plus(entry)
     and @checksum == crc.crc32c_of(before.checksum, entry.contents())
     and @is_move_unfinished == (entry is :announced(_) | :drew(_))
+    and (if entry is :announced(_) { @draw_count == 0 })
+    and (if entry is :drew(_) { @draw_count == before.draw_count + 1 })
     and @budget_left == max(before.budget_left - (now.size - was.size), 0)
 }
 

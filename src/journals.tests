@@ -19,7 +19,7 @@ test "a journal, worked by hand" {
   unused: ProofOnly<Excerpt> = proof_only(Excerpt { played: [], starts: [], last_move: 0 })
   var (writer, bytes) = Writer.start(report_at(7), 4096, unused)
   writer.announce("x", edit bytes)
-  writer.draw(300, edit bytes)
+  writer.draw(300, 4096, edit bytes)
   writer.cancel(edit bytes)
   writer.record("x", [], "abc", is_checkpoint: false, out: edit bytes)
   writer.record("x", [], "abc", is_checkpoint: true, out: edit bytes)
@@ -64,6 +64,12 @@ test "a draw or a cancel has to have just its own fields" {
   recovery = Recovery.read(bytes)
   expect recovery.report.unfinished == reports.UnfinishedMove { number: 8, input: "x", draws: [] }
   expect recovery.ignored_bytes == bad.size + 5
+}
+
+test "recovery takes any number of draws, as an earlier version may have written" {
+  bytes = forged([report_at(7), [3, 'x']] + List.filled(5000, [draw_kind, 4].list()))
+  recovery = Recovery.read(bytes)
+  expect recovery.report.unfinished?.draws.size == 5000 and recovery.ignored_bytes == 0
 }
 
 test "recovery stops where the moves' numbers would overflow" {

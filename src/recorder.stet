@@ -2,7 +2,7 @@
 
 import ./chunks
 import ./history { History }
-import ./journals { Entry, Journal, Writer }
+import ./journals { Entry, Journal, TooManyDraws, Writer }
 import ./moves { NewMove, Turn }
 import ./reports { LimitTooSmall, NoUnfinishedMove, Report }
 import ./thinning { ReplayPercent }
@@ -320,17 +320,22 @@ pub fn Recorder.announce(edit self, input: [u8], edit out: List<u8>) fails NoJou
   writer.announce(input, edit out)
 }
 
-// Appends the entry for a random number that the unfinished move has drawn.
-pub fn Recorder.announce_draw(edit self, draw: u64, edit out: List<u8>) fails NoUnfinishedMove {
+// Appends the entry for a random number that the unfinished move has drawn. That move may have as
+// many as the budget has bytes, and any more are refused.
+pub fn Recorder.announce_draw(edit self, draw: u64, edit out: List<u8>)
+    fails NoUnfinishedMove | TooManyDraws {
+  spec unfinished = journal_of(old self)?.account().unfinished
+
   claim never panics
   claim terminates
   claim identical(@without_journal(), (old self).without_journal())
-  claim succeeds == (old self).has_unfinished_move()
+  claim (fails NoUnfinishedMove) == (not (old self).has_unfinished_move())
+  claim (fails TooManyDraws) == (unfinished is some(move) and move.draws.size == @budget)
   claim if succeeds { @has_journaled(old self, old out, out, :drew(draw)) }
   claim if fails { identical(self, old self) and out == old out }
 
   edit writer = @journal else fail NoUnfinishedMove {}
-  writer.draw(draw, edit out)
+  writer.draw(draw, @budget, edit out)
 }
 
 // Appends the entry that takes back the unfinished move.

@@ -22,7 +22,7 @@ cat > expected <<END
 0 bytes were ignored.
 After move 1000, the dial was at 8.
 Move 1001 had the input [13] and the draws [$(yes 4, | head -n 4095 | tr '\n' ' ')4].
-The draws ran out before the move finished, so the game may have hung or been killed.
+The draws ran out before the move finished, so the game may have hung.
 END
 ./dial > printed
 diff expected printed

@@ -1,6 +1,6 @@
 // A move that keeps drawing, through the package as a user sees it.
 
-import retrace { NoRoom, NoUnfinishedMove, Recovery }
+import retrace { NoRoom, NoUnfinishedMove, Recovery, TooManyDraws }
 import ./journals { Ending, Session, ending_of }
 
 fn fours(count: Size) -> List<u64> { List.filled(count, u64(4)) }
@@ -10,7 +10,7 @@ fn hang(edit session: Session, allowed: Size, draw: u64 = 4) {
   session.announce([13], List.filled(allowed, draw))
   size = session.file.size
   for _ in allowed..100_000 {
-    expect session.recorder.announce_draw(draw, edit session.file) fails _
+    expect session.recorder.announce_draw(draw, edit session.file) fails TooManyDraws {}
   }
 
   expect session.file.size == size
@@ -52,4 +52,21 @@ test "a move with too many draws can be recorded, and its entry has them all" {
 
   expect ending_of(file) == Ending { last_move: 1 }
   expect (try Recovery.read(file).report.move(1)).draws() == fours(100_000)
+}
+
+test "wherever a game hangs, its journal stays under the size that README.md gives" {
+  (draw, budgets) = each((u64(127), 9), (u64.max_value(), 18))
+  var session = Session.new(budget: 515)
+  for _ in 0..200 {
+    session.play_plain(1)
+    if session.recorder.is_fresh_journal_due() { session.file = session.recorder.start_journal() }
+
+    var hanging = copy session
+    hanging.announce([13], [])
+    for _ in 0..600 {
+      hanging.recorder.announce_draw(draw, edit hanging.file) catch TooManyDraws(_) {}
+    }
+
+    expect hanging.file.size < budgets * 515 + 7
+  }
 }
