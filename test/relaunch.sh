@@ -44,9 +44,29 @@ expect_shown() {
     { grep -o 'the dial jammed' logged || echo 'It failed in some other way.'; } >> shown
   fi
 
-  diff "$project/$1.shown" shown
+  diff "$project/$1.shown" shown || { echo "The wrong run is shown in ${PWD#"$project"/}."; exit 1; }
 }
 
+# Tries every order of up to $1 more runs. $2 is the latest so far that didn't end normally.
+try_every_order() {
+  expect_shown "$2"
+  if [ "$1" -eq 0 ]; then return; fi
+  for ending in normal crash killed; do
+    (
+      mkdir "$ending"
+      for file in *.journal; do if [ -e "$file" ]; then cp "$file" "$ending"; fi; done
+      cd "$ending"
+      play "$ending"
+      if [ "$ending" = normal ]; then latest=$2; else latest=$ending; fi
+      try_every_order $(($1 - 1)) "$latest"
+    )
+  done
+}
+
+mkdir orders
+(cd orders; try_every_order 4 nothing)
+
+# And a longer one, all in the same folder.
 mkdir runs
 cd runs
 play crash
