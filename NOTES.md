@@ -46,3 +46,5 @@
   so when I next announce a move or ask for a move's entry. That move is still recorded.
 - As with any move, an unfinished one only counts as wanting more draws, or meeting one out of
   range, if my game's `replay` fails with that.
+- README.md's example can't show a run that died before it started its journal. It shows the latest
+  run before that which didn't end normally.

@@ -91,7 +91,8 @@ checkpoints: 64 KiB from a full budget of 64 MiB has taken 7 ms, or 55 ms with o
 ## Surviving a crash
 A journal is bytes that the game appends to a file as it plays. The package touches no file itself.
 This dial has a bug. Run the program with `play`, and it panics in move 1,001. Run it again with no
-argument, and it shows the dial before that move, and then panics in the same way.
+argument, and it shows the dial before that move, and then panics in the same way. It keeps the
+journal of the latest run that didn't end normally, however many normal runs follow.
 
 ```stet
 import io
@@ -132,7 +133,7 @@ fn append(file: io.File, edit entry: List<u8>) {
 }
 
 fn play() {
-  // The last run may have crashed, so its journal is kept.
+  // Only a run that didn't end normally leaves its journal behind, so that one is kept.
   if io.exists("dial.journal") { io.rename("dial.journal", "previous.journal") }
 
   var dial = Dial {}, entry = List<u8>()
@@ -159,10 +160,17 @@ fn play() {
       file = start_file(edit recorder)
     }
   }
+
+  // This run ended normally, so its journal mustn't take the place of a crash's.
+  file.close()
+  io.remove("dial.journal")
 }
 
 fn investigate() {
-  bytes = io.read("dial.journal")
+  path: Path = if io.exists("dial.journal") { "dial.journal" } else { "previous.journal" }
+  if not io.exists(path) { return Console.print("There's nothing to investigate.") }
+
+  bytes = io.read(path)
   recovery = Recovery.read(bytes)
   Console.print("{recovery.ignored_bytes} bytes were ignored.")
 
@@ -206,6 +214,9 @@ Each call that takes `out` appends one entry to it, and allocates nothing if it 
 - **Never replace the file in place,** since a crash just then would lose both journals. Write the
   start to another file, sync it and rename it over the old one, as `io.save` does. Then open the
   new file, and drop any entries of the old journal that haven't been written.
+- **Remove the journal when a run ends normally,** wherever your game can quit. The example takes any
+  that it finds for a crash's, even one that's still being written, so games that run at the same
+  time need a folder each.
 - **If a write fails, start a fresh journal.** Nothing after a missing entry can be recovered.
 - **What survives a power cut depends on your writes.** The example's entries survive a crash or a
   kill, but a power cut can lose any that weren't synced. Call `file.sync()` as often as you can
@@ -378,6 +389,8 @@ has taken up to a minute.
 - That the memory for a report with a limit goes with its size. tests/memory.tests counts it for
   small reports from a budget of 64 MiB.
 - That a real crash can be replayed from a file. test/crash.sh runs the example above.
+- That the example keeps and shows the latest run that didn't end normally. test/relaunch.sh tries
+  every order of four runs that crash, are killed or end normally.
 - That `Recorder.new` allocates no more than its budget. Its chunks are proved to fit, and
   tests/memory.tests counts every byte that it asks for. On Linux, test/peak_memory.stet checks that
   over 10 million moves, a program peaks at most 68 MiB higher with 64 MiB than with 4 KiB.
