@@ -227,6 +227,11 @@ pub fn Recorder.report(self, since: Int = 0) -> List<u8> {
   claim report.checkpoints.map(kept => Int(kept.move))
     == @history.kept_moves()[@history.start_for(since)..]
 
+  // So each of those moves can be rerun, if the recorder still has its input.
+  claim every move in @first_move() + 1..=@last_move() {
+    if move >= since { report.move(move) is not none }
+  }
+
   // A seek replays less than one interval, or else no more than its share of the move's age.
   claim if are_small(@played, @budget) { seeks_quickly(report, @options()) }
 
