@@ -23,6 +23,7 @@
 14. A report is never longer than the limit that I gave.
 15. Exporting with a limit changes nothing in the recorder or its journal.
 16. An unfinished move never puts more draws in my journal than my budget has bytes.
+17. With no limit, a report since a move can rerun that move, if the recorder still has its input.
 
 ## Other rules
 - A checkpoint is taken early once the newest one and the moves since fill over half of the budget.

@@ -63,7 +63,7 @@ during which a game crashed.
 |-|-|
 | `Recorder.new(budget, state, options)` | Allocates up to `budget` bytes, once, or fails with `NoRoom`. `options` may be left out. |
 | `recorder.record(input, draws, state)` | Records a move, given the state after it. It takes checkpoints as they fall due. |
-| `recorder.report(since: move)` | Exports the history in fewer bytes than the budget. `since` is optional, and leaves out what isn't needed from that move on. |
+| `recorder.report(since: move)` | Exports the history in fewer bytes than the budget. `since` is optional, and starts it at the latest checkpoint before that move, or at the first if there's none. |
 | `recorder.report_within(limit, since: move)` | Exports that report in at most `limit` bytes, leaving out the oldest play if it has to, or fails with `LimitTooSmall`. `since` is optional. See [below](#fitting-a-size-limit). |
 | `Report.read(bytes)` | Checks a report, or fails with `BadReport`. The format is in src/reports.stet. |
 | `first_move()`, `last_move()` | The moves that can be reached, in a recorder or a report. |
@@ -79,7 +79,8 @@ the recorder's one panic.
 ## Fitting a size limit
 A report has to begin with a checkpoint, so `report_within` starts at the oldest one from which the
 rest fits, and keeps everything after it. Older checkpoints are further apart, so the report may be
-well under the limit. One that already fits is just what `report` gives.
+well under the limit. One that already fits is just what `report` gives. The limit comes before
+`since`, so a report that's shortened may lack that move.
 
 If even the newest checkpoint and the moves since don't fit, it fails with `LimitTooSmall`, whose
 `needed` is the least limit that would do just then. Allow for a state and `checkpoint_every` moves,
@@ -311,8 +312,9 @@ Some rules only hold for one or both of these kinds of play:
 **Reports** (src/recorder.stet and src/reports.stet)
 - A report is smaller than the budget, and `Report.read` accepts it. Each state, input and draw in
   it is the one that was played.
-- It reaches every retained move from `since` on, up to the last that the recorder accepted. Of its
-  first move it has only the state, so to be sure of move n's input and draws, export since n - 1.
+- With no limit, it reaches every retained move from `since` on, up to the last that the recorder
+  accepted, and has what it takes to rerun each. The exception is the recorder's own first move, of
+  which only the state is left.
 - In a small play, a seek replays fewer than `checkpoint_every` moves, or else at most
   `replay_percent` of the move's age.
 - A report with a limit is never longer than that, and is the one with no limit if that fits.

@@ -17,7 +17,7 @@ pub fn seek_gives_the_exact_state<G: Game>(
   earlier_seeks: [Int],
   move: Size,
 ) -> ProofOnly<Bool> {
-  require max(since, recorder.first_move()) <= move <= recorder.last_move()
+  require recorder.first_move() <= move <= recorder.last_move(), since <= move + 1
   claim succeeds and result
 
   bytes = recorder.report(since)

@@ -197,8 +197,8 @@ pub fn History.add_checkpoint(edit self, state: [u8]) {
   @kept = proof_only(@kept + [Kept { header: added, chain: @pool.chains.size - 1 }])
 }
 
-// Returns a report that starts at the latest checkpoint that isn't after `since`, or else at the
-// oldest.
+// Returns a report that starts at the latest checkpoint before `since`, or else at the oldest. A
+// checkpoint at `since` won't do, since it has the state after that move and not its input.
 pub fn History.report(self, since: Int) -> List<u8> {
   claim never panics
   claim terminates
@@ -213,20 +213,20 @@ pub fn History.report(self, since: Int) -> List<u8> {
 // Returns the first move of the longest report that fits the limit, and starts no earlier than the
 // one for `since`. It only reads checkpoints' headers, so the play that's left out is never copied.
 pub fn History.first_move_within(self, limit: Int, since: Int) -> Size fails LimitTooSmall {
-  spec shortest = @report_bytes(@last_move)
+  spec shortest = @report_bytes(@last_move + 1)
 
   claim never allocates
   claim never panics
   claim terminates
   claim if succeeds {
-    @report_bytes(result).size <= limit
-      and @kept_moves()[@start_for(result)] == result
-      and @start_for(since) <= @start_for(result)
+    @report_bytes(result + 1).size <= limit
+      and @kept_moves()[@start_for(result + 1)] == result
+      and @start_for(since) <= @start_for(result + 1)
   }
 
   claim every move: Int {
     if move >= since and @report_bytes(move).size <= limit {
-      succeeds and @start_for(result) <= @start_for(move)
+      succeeds and @start_for(result + 1) <= @start_for(move)
     }
   }
 
@@ -250,7 +250,7 @@ pub fn History.first_move_within(self, limit: Int, since: Int) -> Size fails Lim
     proof size_of_stretch(self, at)
     proof stretches_are_bounded(self, at)
     proof the_newest_report_is_shortest(self, at)
-    prove @start_for(start.move) == at
+    prove @start_for(start.move + 1) == at
     size = reports.frame_size(start.move) + stretches
     prove size == @report_size(at)
     if size <= limit { return start.move }
@@ -269,10 +269,8 @@ fn History.starting_checkpoint(self, since: Int) -> Checkpoint {
 
   spec var at = 0
   var start = @oldest
-  while @after(start) is some(next) and next.move <= since {
-    invariant 0 <= at < @kept.size
-      and start == @kept[at].header
-      and (at == 0 or start.move <= since)
+  while @after(start) is some(next) and next.move < since {
+    invariant 0 <= at < @kept.size and start == @kept[at].header and (at == 0 or start.move < since)
     decreases @last_move - start.move
 
     start = next
@@ -570,7 +568,7 @@ pub spec fn History.pinned_bytes(self) -> Int {
 pub spec fn History.start_for(self, since: Int) -> Int {
   claim 0 <= result < @kept.size
 
-  @kept.find_last_where(kept => kept.header.move <= since) else 0
+  @kept.find_last_where(kept => kept.header.move < since) else 0
 }
 
 internal spec fn History.excerpt(self, start: Int) -> Excerpt {

@@ -66,7 +66,8 @@ test "a report can leave out what comes before a move" {
   history.play_stretches(3)
   expect history.checkpoint_moves(-1) == [0, 4, 8, 12]
   expect history.checkpoint_moves(7) == [4, 8, 12]
-  expect history.checkpoint_moves(8) == [8, 12]
+  expect history.checkpoint_moves(8) == [4, 8, 12]
+  expect history.checkpoint_moves(9) == [8, 12]
   expect history.checkpoint_moves(99) == [12]
 }
 

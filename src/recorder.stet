@@ -209,7 +209,7 @@ pub fn Recorder.first_move(self) -> Size { @history.first_move() }
 pub fn Recorder.last_move(self) -> Size { @history.last_move }
 
 // Returns the history as bytes for `Report.read`, which are always fewer than the budget. For a
-// smaller report, `since` leaves out whatever isn't needed to reach that move and the later ones.
+// smaller report, `since` leaves out whatever isn't needed to rerun that move and the later ones.
 pub fn Recorder.report(self, since: Int = 0) -> List<u8> {
   spec report = Report.read(result)
 
@@ -222,7 +222,7 @@ pub fn Recorder.report(self, since: Int = 0) -> List<u8> {
   claim report.is_true_to(@played)
 
   // It has every move from `since` on that the recorder still has, and each checkpoint among them.
-  claim @first_move() <= report.first_move() <= max(since, @first_move())
+  claim @first_move() <= report.first_move() <= max(since - 1, @first_move())
   claim report.last_move() == @last_move()
   claim report.checkpoints.map(kept => Int(kept.move))
     == @history.kept_moves()[@history.start_for(since)..]
@@ -248,7 +248,7 @@ pub fn Recorder.report(self, since: Int = 0) -> List<u8> {
 // Returns what `report` would, less as few of its oldest stretches as it takes to fit in `limit`
 // bytes. It fails if even the newest checkpoint and the moves since don't fit.
 pub fn Recorder.report_within(self, limit: Int, since: Int = 0) -> List<u8> fails LimitTooSmall {
-  spec shortest = @history.report_bytes(@last_move())
+  spec shortest = @history.report_bytes(@last_move() + 1)
 
   claim never panics
   claim terminates
@@ -260,8 +260,8 @@ pub fn Recorder.report_within(self, limit: Int, since: Int = 0) -> List<u8> fail
   // It's an ordinary report, so only the oldest play can be missing from it.
   claim if succeeds {
     report = Report.read(result)
-    result == @history.report_bytes(report.first_move())
-      and @history.start_for(report.first_move()) >= @history.start_for(since)
+    result == @history.report_bytes(report.first_move() + 1)
+      and @history.start_for(report.first_move() + 1) >= @history.start_for(since)
       and report.last_move() == @last_move()
       and report.is_true_to(@played)
   }
@@ -269,7 +269,7 @@ pub fn Recorder.report_within(self, limit: Int, since: Int = 0) -> List<u8> fail
   // No move is left out that a report within the limit could have had.
   claim every move: Int {
     if move >= since and @history.report_bytes(move).size <= limit {
-      succeeds and Report.read(result).first_move() <= max(move, @first_move())
+      succeeds and Report.read(result).first_move() <= max(move - 1, @first_move())
     }
   }
 
@@ -277,7 +277,8 @@ pub fn Recorder.report_within(self, limit: Int, since: Int = 0) -> List<u8> fail
   claim fails == (limit < shortest.size)
   claim if fails LimitTooSmall(refusal) { refusal.needed == shortest.size }
 
-  @report(since: @history.first_move_within(limit, since))
+  // A report starts before the move that it's since.
+  @report(since: @history.first_move_within(limit, since) + 1)
 }
 
 // Starts a journal, and returns its start, which holds the whole history in fewer bytes than the

@@ -70,7 +70,7 @@ fn export_within(recorder: Recorder, limit: Int) {
   if bytes.size > limit { panic("the report is over its limit") }
   if report.last_move() != recorder.last_move() { panic("the report lacks the last move") }
   if report.first_move() > recorder.first_move()
-      and recorder.report(since: report.first_move() - 1).size <= limit {
+      and recorder.report(since: report.first_move()).size <= limit {
     panic("a longer report would have fitted")
   }
 }

@@ -40,7 +40,7 @@ test "a report that doesn't fit loses its oldest stretches, and the rest can be 
 
 test "a limit may shorten a report since a move, and never lengthens it" {
   recorder = after_plain_moves(100)
-  bytes = recorder.report_within(825, since: 64)
+  bytes = recorder.report_within(825, since: 65)
   expect extent_of(bytes) == (305, 64, 100)
   expect recorder.report_within(305, since: 32) == bytes
 }
@@ -48,7 +48,7 @@ test "a limit may shorten a report since a move, and never lengthens it" {
 test "a limit applies to a history that has been thinned and cut" {
   recorder = after_plain_moves(10_000)
   expect moves_in(Report.read(recorder.report_within(3247))) == (9600, 10_000)
-  expect recorder.report_within(1183) == recorder.report(since: 9856)
+  expect recorder.report_within(1183) == recorder.report(since: 9857)
 
   bytes = recorder.report_within(2219)
   expect extent_of(bytes) == (2219, 9728, 10_000)

@@ -57,7 +57,7 @@ test "a small report from a large recorder takes memory by its own size" {
   expect extent_of(bytes) == (65_016, 4_992_000, 5_000_000)
 
   // Nor does it go by the limit, which may be far larger than the report.
-  for (limit, since) in [(300, 0), (32 << 20, 4_999_968), (32 << 20, 4_992_000)] {
+  for (limit, since) in [(300, 0), (32 << 20, 4_999_969), (32 << 20, 4_992_001)] {
     allocated = sim.bytes_allocated(() => { bytes = recorder.report_within(limit, since) })
     expect allocated <= 5 * bytes.size
   }

@@ -79,7 +79,7 @@ pub fn Recorder.report_size(self, first_move: Int) -> Int {
 
 // The move that a report with a limit starts at, or none if no report fits.
 pub fn Recorder.first_move_within(self, limit: Int, since: Int) -> Int? {
-  earliest = @checkpoints.last_where(move => move <= since) else @checkpoints[0]
+  earliest = @checkpoints.last_where(move => move < since) else @checkpoints[0]
   @checkpoints.first_where(move => move >= earliest and @report_size(move) <= limit)
 }
 

@@ -146,7 +146,7 @@ pub fn recorded(played: [Played], shape: Shape, options: Options) -> Recorder {
   recorder
 }
 
-test "a report since any move starts at that move's checkpoint, and leaves out nothing after it" (
+test "a report since any move starts at the checkpoint before, and leaves out nothing after it" (
   shape: Shape,
   checkpoint_every: ShortInterval,
   replay_percent: ReplayPercent,
@@ -162,7 +162,7 @@ test "a report since any move starts at that move's checkpoint, and leaves out n
   for since in kept.flat_map(move => [move - 1, move, move + 1].list()) + [Int.max_value()] {
     bytes = recorder.report(since)
     report = Report.read(bytes)
-    start = kept.last_where(move => move <= since) else kept[0]
+    start = kept.last_where(move => move < since) else kept[0]
     expect checkpoint_moves(report) == kept.filter(move => move >= start)
     expect report.checkpoints.all(checkpoint => checkpoint.state == played[checkpoint.move].state)
     expect report.last_move() == recorder.last_move()
@@ -194,7 +194,7 @@ test "a report with a limit starts where a plain version says, or is refused if 
       for limit in [exact - 1, exact, exact + 1, least - 1, least] {
         if model.first_move_within(limit, since) is some(first_move) {
           bytes = recorder.report_within(limit, since)
-          expect bytes.size <= limit and bytes == recorder.report(since: first_move)
+          expect bytes.size <= limit and bytes == recorder.report(since: first_move + 1)
         } else {
           expect recorder.report_within(limit, since) fails LimitTooSmall { needed: least }
         }
