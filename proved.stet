@@ -2,7 +2,7 @@
 // its proofs. It has no `pub module` line, so the package's users can't import it.
 
 import ./retrace {
-  Budget, Draws, Game, NoRoom, Options, Recorder, Recovery, Replayer, Report, Turn,
+  Budget, Divergence, Draws, Game, NoRoom, Options, Recorder, Recovery, Replayer, Report, Turn,
 }
 import ./src/journals { Journal }
 import ./src/recorder as recording
@@ -38,6 +38,26 @@ pub fn seek_gives_the_exact_state<G: Game>(
     not replayer.has_been_deterministic(play.turns)
       or replay.saved_by(replayer.game) == play.turns[move].state
   )
+}
+
+// Stepping through a report gives the game just the calls that `first_divergence` does, and stops
+// at the same difference. This is the claim that `first_divergence` has.
+pub fn stepping_is_a_full_rerun<G: Game>(edit replayer: Replayer<G>) -> Divergence? {
+  spec report = old replayer.report
+
+  require replayer.position is none
+  claim succeeds and replayer.has_rerun_to(old replayer, report.last_move(), result)
+
+  (first, last) = (replayer.report.first_move(), replayer.report.last_move())
+  replayer.seek(first) catch Divergence(found) { return found }
+  for here in first..last {
+    invariant identical(replayer.report, report) and replayer.position == here
+    invariant replayer.has_rerun_to(old replayer, here, none)
+
+    replayer.seek(here + 1) catch Divergence(found) { return found }
+  }
+
+  none
 }
 
 // The arguments of one call of `record`.

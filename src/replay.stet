@@ -152,7 +152,7 @@ pub fn Replayer.seek(edit self, move: Int) fails NotRetained | Divergence {
 // loads no later checkpoint, since that would hide a difference before it.
 pub fn Replayer.first_divergence(edit self) -> Divergence? {
   claim identical(@report, old @report)
-  claim @has_rerun_from_checkpoint(old self, @report.checkpoints[0], @report.last_move(), result)
+  claim @has_rerun_to(old self, @report.last_move(), result)
   claim if result is none { @position == @report.last_move() } else { @position is none }
 
   // A deterministic game is never blamed.
@@ -397,6 +397,16 @@ spec fn Replayer.has_sought(self, before: Replayer<G>, target: Int, found: Diver
   } else {
     @has_rerun_from_checkpoint(before, start, target, found)
   }
+}
+
+// The game loaded the first checkpoint and no other, and reran the moves from there.
+pub spec fn Replayer.has_rerun_to(
+  self,
+  before: Replayer<G>,
+  target: Int,
+  found: Divergence?,
+) -> Bool {
+  @has_rerun_from_checkpoint(before, @report.checkpoints[0], target, found)
 }
 
 // The game loaded the checkpoint, and unless that went wrong, it reran the moves from there.

@@ -80,8 +80,17 @@ test "the first move that differs is found, and a seek is only stopped by one th
     }
 
     // Where the seeks left the game makes no difference.
+    expect first_divergence_by_steps(edit replayer) == first_bug(buggy, bug, first, last)
     expect replayer.first_divergence() == first_bug(buggy, bug, first, last)
   }
+}
+
+fn first_divergence_by_steps(edit replayer: Replayer<BuggyBuild>) -> Divergence? {
+  for move in replayer.report.first_move()..=replayer.report.last_move() {
+    replayer.seek(move) catch Divergence(found) { return found }
+  }
+
+  none
 }
 
 fn first_bug(buggy: [Int], bug: Bug, start: Int, target: Int) -> Divergence? {
