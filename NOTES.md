@@ -24,6 +24,8 @@
 15. Exporting with a limit changes nothing in the recorder or its journal.
 16. An unfinished move never puts more draws in my journal than my budget has bytes.
 17. With no limit, a report since a move can rerun that move, if the recorder still has its input.
+18. Stepping from a report's first move to its last, one move at a time, meets the same first
+    divergence as a full rerun.
 
 ## Other rules
 - A checkpoint is taken early once the newest one and the moves since fill over half of the budget.
@@ -45,6 +47,8 @@
   Otherwise one is due once the entries since the last start total the budget.
 - A move that I record without taking its entry ends the journal, which would have a hole. I'm told
   so when I next announce a move or ask for a move's entry. That move is still recorded.
+- The seek that `run_unfinished` makes is like any other, so it's a step if the replayer stands just
+  before the last move.
 - As with any move, an unfinished one only counts as wanting more draws, or meeting one out of
   range, if my game's `replay` fails with that.
 - README.md's example can't show a run that died before it started its journal. It shows the latest

@@ -68,7 +68,7 @@ during which a game crashed.
 | `Report.read(bytes)` | Checks a report, or fails with `BadReport`. The format is in src/reports.stet. |
 | `first_move()`, `last_move()` | The moves that can be reached, in a recorder or a report. |
 | `report.move(n)` | The input, draws and fingerprint of any of them but the first. |
-| `replayer.seek(n)` | Puts `replayer.game` in its state after move n, or fails with `NotRetained` or `Divergence`. |
+| `replayer.seek(n)` | Puts `replayer.game` in its state after move n, or fails with `NotRetained` or `Divergence`. A *step*, which is a seek to the move just after the one where it stands, reruns and checks that move even if it has a checkpoint. |
 | `replayer.first_divergence()` | Reruns everything, and returns the first move whose state or draws differ, and how. |
 
 A program that has `must not panic` can't call `Recorder.new` or `record`, export a report or keep a
@@ -316,7 +316,7 @@ Some rules only hold for one or both of these kinds of play:
   accepted, and has what it takes to rerun each. The exception is the recorder's own first move, of
   which only the state is left.
 - In a small play, a seek replays fewer than `checkpoint_every` moves, or else at most
-  `replay_percent` of the move's age.
+  `replay_percent` of the move's age. A step replays one.
 - A report with a limit is never longer than that, and is the one with no limit if that fits.
   Otherwise it starts at the oldest checkpoint from which it fits, and keeps all that follows. With
   a tight limit, that may be just the last move's state, and no move to rerun.
@@ -352,10 +352,12 @@ proved for any game:
 - If the game is deterministic, a seek to any move in a recorder's report succeeds, whatever seeks
   came before, and the game then saves exactly the bytes that were recorded.
 - A seek starts from the latest checkpoint that isn't after its move, or from where it is if that's
-  nearer. It gives the game each move in order, and stops at the first whose draws or fingerprint
-  differ. It names that move, and how it differs. An extra draw, or one that's out of range, only
-  counts if the game's `replay` fails with it. A seek never reruns a move that has a checkpoint, so
-  use `first_divergence` to check every move.
+  nearer or the seek is a step. It gives the game each move in order, and stops at the first whose
+  draws or fingerprint differ. It names that move, and how it differs. An extra draw, or one that's
+  out of range, only counts if the game's `replay` fails with it. Only a step reruns a move that has
+  a checkpoint.
+- Stepping a new replayer from the first move to the last is a full rerun. It loads the first
+  checkpoint and no other, gives the game every move, and stops at the first that differs.
 - A seek fails with `NotRetained` exactly when its move is outside the report, and then changes
   nothing.
 

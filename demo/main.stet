@@ -51,10 +51,12 @@ fn investigate(bytes: [u8]) {
 
   Console.print("On the mended build, {divergence}.")
 
+  // The later move comes first, since a step would rerun it even if the report has the very board
+  // that the player saw.
   var shipped = Replayer.new(report, Board.new(:shipped))
-  shipped.seek(divergence.move - 1)
-  before = shipped.game
   shipped.seek(divergence.move)
+  seen = shipped.game
+  shipped.seek(divergence.move - 1)
 
   move = report.move(divergence.move) else panic("the move was just replayed")
   if gems.tapped_cell(move.input) is some(cell) {
@@ -67,9 +69,7 @@ fn investigate(bytes: [u8]) {
     "before         player saw     mended rerun (a dot is a hole that it had no draw for)"
   )
   for row in 0..gems.side {
-    Console.print(
-      [before, shipped.game, mended.game].map(board => board.row_text(row)).join("    ")
-    )
+    Console.print([shipped.game, seen, mended.game].map(board => board.row_text(row)).join("    "))
   }
 }
 

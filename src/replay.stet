@@ -117,7 +117,8 @@ pub fn Replayer.new(take report: Report, take game: G) -> Replayer<G> {
 }
 
 // Puts the game in its state after this move. It starts from the nearest checkpoint, or from where
-// it is if that's nearer. After a Divergence, the game is as the differing move left it.
+// it is if that's nearer. A step to the very next move always reruns that move, even if it has a
+// checkpoint. After a Divergence, the game is as the differing move left it.
 pub fn Replayer.seek(edit self, move: Int) fails NotRetained | Divergence {
   claim (fails NotRetained) == (not @report.first_move() <= move <= @report.last_move())
   claim if succeeds { @position == move }
@@ -125,7 +126,8 @@ pub fn Replayer.seek(edit self, move: Int) fails NotRetained | Divergence {
   claim identical(@report, old @report)
   claim if fails NotRetained(_) { identical(self, old self) }
 
-  // The game only replays moves since the nearest checkpoint, and stops at the first that differs.
+  // The game only replays a step, or moves since the nearest checkpoint. It stops at the first that
+  // differs.
   claim if succeeds { @has_sought(old self, move, none) }
   claim if fails Divergence(found) { @has_sought(old self, move, found) }
 
@@ -139,7 +141,7 @@ pub fn Replayer.seek(edit self, move: Int) fails NotRetained | Divergence {
   }
 
   checkpoint = @report.checkpoint_for(move) else fail NotRetained { move }
-  if @position is some(here) and checkpoint.move <= here <= move {
+  if @position is some(here) and (checkpoint.move <= here <= move or move == here + 1) {
     @run(here, move)
   } else {
     @run_from_checkpoint(checkpoint, move)
@@ -392,7 +394,7 @@ spec fn Step.difference_from(self, move: Move) -> Difference? {
 
 spec fn Replayer.has_sought(self, before: Replayer<G>, target: Int, found: Divergence?) -> Bool {
   start = @report.checkpoint_for(target) else return false
-  if before.position is some(here) and start.move <= here <= target {
+  if before.position is some(here) and (start.move <= here <= target or target == here + 1) {
     @loads == before.loads and @has_rerun(before.steps, here, saved_by(before.game), target, found)
   } else {
     @has_rerun_from_checkpoint(before, start, target, found)

@@ -65,8 +65,9 @@ test "the first move that differs is found, and a seek is only stopped by one th
 
     for _ in 0..50 {
       target = rng.between(first, last)
-      start = try report.checkpoints.last_where(kept => kept.move <= target)
-      if first_bug(buggy, bug, start.move, target) is some(expected) {
+      nearest = try report.checkpoints.last_where(kept => kept.move <= target)
+      start = if replayer.position == target - 1 { target - 1 } else { nearest.move }
+      if first_bug(buggy, bug, start, target) is some(expected) {
         expect replayer.seek(target) fails Divergence {
           move: expected.move,
           difference: expected.difference,

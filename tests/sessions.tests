@@ -112,6 +112,12 @@ test "every retained move has its input and draws, and a seek gives its exact st
       move = try replayer.report.move(number)
       expect move.input == played[number].input and move.draws() == played[number].draws
     }
+
+    // Those steps only loaded the first checkpoint.
+    for number in reverse checkpoint_moves(replayer.report) {
+      replayer.seek(number)
+      expect replayer.game.state == played[number].state
+    }
   }
 }
 
