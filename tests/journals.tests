@@ -290,8 +290,30 @@ test "a fresh journal is due from the very byte at which the entries total the b
 
 test "a fresh journal is never due for a game that has none" {
   var recorder = Recorder.new(4096, [0])
-  for _ in 0..1000 { recorder.record([7], [3], [0]) }
+  for _ in 0..1001 { recorder.record([7], [3], [0]) }
   expect not recorder.is_fresh_journal_due()
+}
+
+test "once a journal has been ended, a fresh one is due until it's started" {
+  var session = Session.new()
+  session.announce([7], [3])
+  for move in 1..=1001 {
+    session.recorder.record([7], [3], [u8.wrap(21 * move)])
+    expect session.recorder.is_fresh_journal_due()
+  }
+
+  fresh = session.recorder.start_journal()
+  report = Recovery.read(fresh).report
+  expect moves_in(report) == (640, 1001) and report.unfinished is none
+  expect not session.recorder.is_fresh_journal_due()
+}
+
+test "if a refused move ended the journal, a fresh one is due after the next move" {
+  var session = Session.new()
+  expect session.recorder.record(zeros(5000), [], [0]) fails NoRoom { .. }
+  expect not session.recorder.is_fresh_journal_due()
+  session.recorder.record([7], [3], [21])
+  expect session.recorder.is_fresh_journal_due()
 }
 
 test "the unfinished move is only run on request, and later seeks are still exact" {
