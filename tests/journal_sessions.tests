@@ -2,6 +2,7 @@
 
 import random
 import retrace { NoRoom, Options, Recorder, Recovery, Replayer, ReplayPercent }
+import ./journals { zeros }
 import ./plain
 import ./sessions { Played, Scrambler, Shape, ShortInterval }
 
@@ -168,5 +169,45 @@ test "after any damage to an entry, recovery gives just what came before it" (
     }
 
     expect_recovers(concat([bytes[..from], rest]), accounts[last_good], played)
+  }
+}
+
+type Call = start | announce | draw | cancel | record(Input) | record_with_entry(Input)
+
+// The recorder refuses the last of these, and the one before soon makes a fresh journal due.
+table Input | size: Size {
+  tiny      | 1
+  large     | 150
+  too_large | 600
+}
+
+fn make(call: Call, edit recorder: Recorder, edit file: List<u8>) {
+  match call {
+    :start => file = recorder.start_journal()
+    :announce => recorder.announce([7], edit file)
+    :draw => recorder.announce_draw(3, edit file)
+    :cancel => recorder.cancel(edit file)
+    :record(input) => recorder.record(zeros(input.size), [], [0])
+    :record_with_entry(input) => recorder.record_with_entry(zeros(input.size), [], [0], edit file)
+  }
+}
+
+test "after any calls, a fresh journal is due if it can start and the file is behind or long" (
+  calls: List<Call>,
+) {
+  var recorder = Recorder.new(515, [0]), file = List<u8>(), start_size = 0
+  for call in calls {
+    // A game may carry on after any refusal.
+    {
+      make(call, edit recorder, edit file)
+      if call is :start { start_size = file.size }
+    } catch _ {}
+
+    var rehearsal = copy recorder, can_start = true
+    _ = rehearsal.start_journal() catch _ { can_start = false }
+    needs_replacing = not file.is_empty()
+      and (Recovery.read(file).report.last_move() < recorder.moves_played
+        or file.size - start_size >= 515)
+    expect recorder.is_fresh_journal_due() == (can_start and needs_replacing)
   }
 }
