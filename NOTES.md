@@ -44,7 +44,8 @@
 - An announced move is unfinished until I record it, cancel it or announce another. Only recording
   takes a move number, and its entry has what I recorded, even if the recorder refused it.
 - A fresh journal can't be started while a move is unfinished or the latest move stands refused.
-  Otherwise one is due once the entries since the last start total the budget.
+  Otherwise one is due once the entries since the last start total the budget, or that journal has
+  been ended. If I never started one, none is due.
 - A move that I record without taking its entry ends the journal, which would have a hole. I'm told
   so when I next announce a move or ask for a move's entry. That move is still recorded.
 - The seek that `run_unfinished` makes is like any other, so it's a step if the replayer stands just

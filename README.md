@@ -202,14 +202,15 @@ fn main() {
 | `recorder.announce(input, edit out)` | Announces a move, which is optional. It's *unfinished* until it's recorded or canceled, or another is announced. |
 | `recorder.announce_draw(draw, edit out)`, `recorder.cancel(edit out)` | Add a draw to the unfinished move, or take that move back. With none, they fail with `NoUnfinishedMove`. A move may announce as many draws as the budget has bytes. Each further one fails with `TooManyDraws` and changes nothing, and the move can still be canceled, or recorded with all its draws. |
 | `recorder.record_with_entry(input, draws, state, edit out)` | Does what `record` does. Its entry has this move, whatever was announced, and any checkpoint taken with it. A move that fails with `NoRoom` has its entry too. |
-| `recorder.is_fresh_journal_due()` | Whether one could be started, and the entries since the last start total the budget or more. |
+| `recorder.is_fresh_journal_due()` | Whether one could be started, and either the entries since the last start total the budget or more, or a plain `record` has ended that journal. If none was ever started, none is due. |
 | `Recovery.read(bytes)` | Returns a `report` and `ignored_bytes`. It stops at the first entry that's cut short, damaged, out of its place or from a journal with a different start. It fails with `BadJournal` if the start is cut short or damaged. The format is in src/journals.stet. |
 | `report.unfinished` | The unfinished move's `number`, `input` and `draws` so far, if there is one. `seek` and `first_divergence` never run it. |
 | `replayer.run_unfinished()` | Seeks to the last move, runs the unfinished one, and leaves `replayer.game` as that left it. It returns none if the move finished with every draw used, or else `:extra_draw`, `:unused_draw` or `:draw_out_of_range`. It fails with `NoUnfinishedMove`, or with the seek's `Divergence`, without running the move. |
 
 Each call that takes `out` appends one entry to it, and allocates nothing if it has room. Use
-`record_with_entry` for every move, since a plain `record` ends the journal. Without a journal,
-`announce` fails with `NoJournal`, and so does `record_with_entry`, once it has recorded the move.
+`record_with_entry` for every move, since a plain `record` ends the journal, and the file stays
+behind until you start a fresh one. Without a journal, `announce` fails with `NoJournal`, and so
+does `record_with_entry`, once it has recorded the move.
 
 - **Write each entry before the game acts on it.** One that's still in a buffer dies with the game.
 - **Never replace the file in place,** since a crash just then would lose both journals. Write the
@@ -337,7 +338,8 @@ Some rules only hold for one or both of these kinds of play:
 - A start is refused exactly while a move is unfinished or the latest stands refused, and a cancel
   exactly when no move is unfinished. A draw is refused exactly when none is, or when that move has
   as many draws as the budget has bytes. Those refusals change nothing.
-- A fresh journal is due exactly when one could be started and the entries total the budget or more.
+- A fresh journal is due exactly when one could be started, and the last one has been ended or has
+  entries that total the budget or more. None is due before the first has been started.
 - A journal that's cut inside its start is refused. Cut anywhere later, it gives the history at its
   start and just what its whole entries say, and the rest is counted as ignored. Each state, input
   and draw is the one that was played, with none missing after a complete checkpoint.

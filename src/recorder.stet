@@ -54,6 +54,9 @@ pub type Recorder {
 
   journal: Writer? = none,
 
+  // If this is true and there's no journal, a plain `record` has ended it.
+  has_started_journal: Bool = false,
+
   // Every move that `record` was given, even if it was refused, after one for the starting state.
   pub readonly played: ProofOnly<List<Turn>>,
 }
@@ -82,6 +85,10 @@ pub type Recorder {
     writer.is_in_step(@budget) and writer.written.account().excerpt.played == @played
   }
 
+  // Only a start says that the game keeps a journal, and no other call forgets that.
+  claim @journal is none or @has_started_journal
+  claim every pub method except [start_journal] { @has_started_journal == old @has_started_journal }
+
   // However long a move goes on, it can't fill the disk with its draws.
   claim if @journal is some(writer) and writer.written.account().unfinished is some(move) {
     move.draws.size <= @budget
@@ -99,6 +106,7 @@ pub fn Recorder.new(budget: Budget, state: [u8], options: Options = Options {}) 
     result.played == [Turn { input: [], draws: [], state }]
       and result.budget == budget
       and result.options() == options
+      and not result.has_started_journal
   }
 
   claim if are_small([Turn { input: [], draws: [], state }], budget) { succeeds }
@@ -299,17 +307,20 @@ pub fn Recorder.start_journal(edit self) -> List<u8> fails CannotStart {
 
   (writer, start) = Writer.start(@history.report(0), @budget, proof_only(@history.excerpt(0)))
   @journal = writer
+  @has_started_journal = true
   start
 }
 
-// Whether a fresh journal could be started, and this one's entries total the budget or more.
+// Whether a fresh journal could be started, and the last one has either been ended, or has entries
+// that total the budget or more.
 pub fn Recorder.is_fresh_journal_due(self) -> Bool {
   claim result
     == (@can_start_journal()
-      and journal_of(self) is some(journal)
-      and journal.entries_size() >= @budget)
+      and @has_started_journal
+      and if journal_of(self) is some(journal) { journal.entries_size() >= @budget } else { true })
 
-  @journal is some(writer) and writer.budget_left == 0 and @why_no_start() is none
+  is_wanted = if @journal is some(writer) { writer.budget_left == 0 } else { @has_started_journal }
+  is_wanted and @why_no_start() is none
 }
 
 // Appends to `out` the entry for a move that's about to be made. That move is unfinished until it's
@@ -448,7 +459,9 @@ spec fn Recorder.has_journaled(self, before: Recorder, was: [u8], now: [u8], ent
     and journal.plus(entry).account().bytes == journal.account().bytes + now[was.size..]
 }
 
-spec fn Recorder.without_journal(self) -> Recorder { Recorder { ..self, journal: none } }
+spec fn Recorder.without_journal(self) -> Recorder {
+  Recorder { ..self, journal: none, has_started_journal: false }
+}
 
 // The recorder as `record` would leave it, and any refusal.
 spec fn Recorder.after_recording(
