@@ -216,8 +216,8 @@ does `record_with_entry`, once it has recorded the move.
 - **Never replace the file in place,** since a crash just then would lose both journals. Write the
   start to another file, sync it and rename it over the old one, as `io.save` does. Then open the
   new file, and drop any entries of the old journal that haven't been written.
-- **Remove the journal when a run ends normally,** wherever your game can quit. The example takes any
-  that it finds for a crash's, even one that's still being written, so games that run at the same
+- **Remove the journal when a run ends normally,** wherever your game can quit. The example treats
+  any that it finds as a crash's, even one that's still being written, so games that run at the same
   time need a folder each.
 - **If a write fails, start a fresh journal.** Nothing after a missing entry can be recovered.
 - **What survives a power cut depends on your writes.** The example's entries survive a crash or a
@@ -233,9 +233,9 @@ top of that comes all that's written until the next such time:
   draws for ever leaves under 18 times the budget, or 9 times if its draws are below 128, plus the
   entry that announced it. Recording a move adds its whole input, all its draws and any checkpoint,
   even if the move is far larger than the budget.
-- **Nothing limits the file while no fresh journal can be started.** It keeps growing if move after
-  move is refused, as when the state has outgrown the budget, or if the game keeps announcing moves
-  and never records or cancels one.
+- **The file can still grow without limit** if that time never comes. That happens while the latest
+  move always stands refused, as when the state has outgrown the budget, or if the game keeps
+  announcing moves and never records or cancels one.
 
 ## What's kept
 Moves and checkpoints share one pool of linked 64-byte chunks. A checkpoint is taken after each

@@ -44,7 +44,7 @@ expect_shown() {
     { grep -o 'the dial jammed' logged || echo 'It failed in some other way.'; } >> shown
   fi
 
-  diff "$project/$1.shown" shown || { echo "The wrong run is shown in ${PWD#"$project"/}."; exit 1; }
+  diff "$project/$1.shown" shown || { echo "Wrong run in ${PWD#"$project"/}."; exit 1; }
 }
 
 # Tries every order of up to $1 more runs. $2 is the latest so far that didn't end normally.
@@ -66,7 +66,7 @@ try_every_order() {
 mkdir orders
 (cd orders; try_every_order 4 nothing)
 
-# And a longer one, all in the same folder.
+# A crash outlasts three normal runs in one folder, and a later kill takes its place.
 mkdir runs
 cd runs
 play crash
