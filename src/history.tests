@@ -1,4 +1,5 @@
 import ./reports { Report }
+import /tests/helpers { checkpoints_of }
 
 // This takes 16 bytes, so four of them fill a chunk.
 fn History.play(edit self, count: Size) {
@@ -19,16 +20,11 @@ fn History.play_stretches(edit self, count: Size) {
   }
 }
 
-fn History.checkpoint_moves(self, since: Int = 0) -> List<Int> {
-  bytes = @report(since)
-  Report.read(bytes).checkpoints.map(checkpoint => Int(checkpoint.move))
-}
-
 test "nothing is dropped while there's room" {
   var history = History.new(8, 50, "state 0")
   history.play_stretches(3)
   expect history.pool.free == 0
-  expect history.checkpoint_moves() == [0, 4, 8, 12]
+  expect checkpoints_of(history.report(0)) == [0, 4, 8, 12]
 }
 
 test "the oldest stretch goes whole, and leaves a checkpoint and every later move" {
@@ -52,23 +48,23 @@ test "an old checkpoint is thinned if the rule allows, and otherwise the oldest 
   var history = History.new(10, percent, "state 0")
   history.play_stretches(4)
   history.play(4)
-  expect history.checkpoint_moves() == expected
+  expect checkpoints_of(history.report(0)) == expected
 }
 
 test "after long play, the checkpoints are closest together at the end" {
   var history = History.new(40, 100, "state 0")
   history.play_stretches(28)
-  expect history.checkpoint_moves() == [0, 48, 80, 84, 88, 92, 96, 100, 104, 108, 112]
+  expect checkpoints_of(history.report(0)) == [0, 48, 80, 84, 88, 92, 96, 100, 104, 108, 112]
 }
 
 test "a report can leave out what comes before a move" {
   var history = History.new(8, 50, "state 0")
   history.play_stretches(3)
-  expect history.checkpoint_moves(-1) == [0, 4, 8, 12]
-  expect history.checkpoint_moves(7) == [4, 8, 12]
-  expect history.checkpoint_moves(8) == [4, 8, 12]
-  expect history.checkpoint_moves(9) == [8, 12]
-  expect history.checkpoint_moves(99) == [12]
+  expect checkpoints_of(history.report(-1)) == [0, 4, 8, 12]
+  expect checkpoints_of(history.report(7)) == [4, 8, 12]
+  expect checkpoints_of(history.report(8)) == [4, 8, 12]
+  expect checkpoints_of(history.report(9)) == [8, 12]
+  expect checkpoints_of(history.report(99)) == [12]
 }
 
 test "a restart gives back every chunk" {
@@ -77,5 +73,5 @@ test "a restart gives back every chunk" {
   history.play(each(0, 3, 9))
   history.restart(500, "state 500", proof_only([]))
   expect history.pool.free == 18
-  expect history.checkpoint_moves() == [500]
+  expect checkpoints_of(history.report(0)) == [500]
 }

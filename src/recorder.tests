@@ -1,33 +1,28 @@
-fn zeros(size: Size) -> List<u8> { List.filled(size, u8(0)) }
-
-fn Recorder.checkpoint_moves(self) -> List<Int> {
-  bytes = @report()
-  Report.read(bytes).checkpoints.map(checkpoint => Int(checkpoint.move))
-}
+import /tests/helpers { checkpoints_of, zeros }
 
 test "a budget that's too small says what would do" {
   expect Recorder.new(each(0, 271, 736), zeros(100)) fails NoRoom { needed: 2048 }
-  expect Recorder.new(737, zeros(100)).checkpoint_moves() == [0]
+  expect checkpoints_of(Recorder.new(737, zeros(100)).report()) == [0]
 }
 
 test "checkpoints are taken at the interval" {
   var recorder = Recorder.new(4096, "start", Options { checkpoint_every: 3 })
   for _ in 0..10 { recorder.record("tap", [1, 2], "state") }
-  expect recorder.checkpoint_moves() == [0, 3, 6, 9]
+  expect checkpoints_of(recorder.report()) == [0, 3, 6, 9]
   expect recorder.first_move() == 0 and recorder.last_move() == 10
 }
 
 test "large moves bring a checkpoint forward" {
   var recorder = Recorder.new(4096, "start", Options { checkpoint_every: Int.max_value() })
   for _ in 0..5 { recorder.record(zeros(500), [], "state") }
-  expect recorder.checkpoint_moves() == [0, 4]
+  expect checkpoints_of(recorder.report()) == [0, 4]
 }
 
 test "a checkpoint that doesn't fit waits for a smaller state" {
   var recorder = Recorder.new(1024, "start", Options { checkpoint_every: 2 })
   for _ in 0..4 { recorder.record("grow", [], zeros(5000)) }
   recorder.record("shrink", [], "small")
-  expect recorder.checkpoint_moves() == [0, 5]
+  expect checkpoints_of(recorder.report()) == [0, 5]
 }
 
 test "a refused move leaves the report as it was, and the next move starts a new history" {
@@ -57,7 +52,7 @@ test "a new history's state can take every chunk, and no more" {
   var short = after_a_refusal(679), exact = after_a_refusal(680)
   expect short.record([], [], zeros(500)) fails NoRoom { needed: 3535 }
   exact.record([], [], zeros(500))
-  expect short.checkpoint_moves() == [0] and exact.checkpoint_moves() == [2]
+  expect checkpoints_of(short.report()) == [0] and checkpoints_of(exact.report()) == [2]
 }
 
 test "a state that takes most of the budget keeps its checkpoint until a move is refused" {
@@ -65,7 +60,7 @@ test "a state that takes most of the budget keeps its checkpoint until a move is
   recorder.record([], [], zeros(500))
   for _ in 0..10 { recorder.record([], [], zeros(500)) }
   expect recorder.record([], [], zeros(500)) fails NoRoom { needed: 3535 }
-  expect recorder.checkpoint_moves() == [2] and recorder.last_move() == 12
+  expect checkpoints_of(recorder.report()) == [2] and recorder.last_move() == 12
 }
 
 type SmallBudget = Int where 2048 <= it <= 8192

@@ -1,8 +1,8 @@
 // Tracking down a bug in a move that has a checkpoint, through the package as a user sees it.
 
 import retrace { Divergence, Draws, Game, LimitTooSmall, NoRoom, Replayer, Report }
-import ./journals { Dial, moves_in, zeros }
-import ./limits { after_plain_moves, extent_of }
+import ./dial { Dial, after_plain_moves }
+import ./helpers { extent_of, moves_in, zeros }
 
 // It turns one too far whenever it stands at 43, which in 100 plain moves is only move 64.
 data BuggyDial { dial: Dial = Dial {} }

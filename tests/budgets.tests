@@ -1,8 +1,7 @@
 // What a developer is told about a budget, through the package as a user sees it.
 
 import retrace { NoRoom, Recorder }
-
-fn zeros(size: Size) -> List<u8> { List.filled(size, u8(0)) }
+import ./helpers { zeros }
 
 fn play_small_moves(edit recorder: Recorder, count: Size, state_size: Size) {
   state = zeros(state_size)

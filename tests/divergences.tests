@@ -3,7 +3,7 @@
 
 import random
 import retrace { Difference, Divergence, Draws, Game, Options, Replayer, ReplayPercent, Report }
-import ./sessions { Scrambler, Shape, ShortInterval }
+import ./scrambler { Scrambler, Shape, ShortInterval, recorded, transcript }
 
 table Bug          | difference: Difference {
   changes_a_bit    | :different_state
@@ -44,8 +44,8 @@ test "the first move that differs is found, and a seek is only stopped by one th
   bug: Bug,
   seed: u64,
 ) {
-  played = sessions.transcript(shape, seed)
-  recorder = sessions.recorded(played, shape, Options { checkpoint_every, replay_percent })
+  played = transcript(shape, seed)
+  recorder = recorded(played, shape, Options { checkpoint_every, replay_percent })
   var rng = random.new(seed)
   for since in [0, rng.between(recorder.first_move(), recorder.last_move())] {
     bytes = recorder.report(since)

@@ -1,7 +1,7 @@
 // A move that keeps drawing, through the package as a user sees it.
 
 import retrace { NoRoom, NoUnfinishedMove, Recovery, TooManyDraws }
-import ./journals { Ending, Session, ending_of }
+import ./dial { Ending, Session, ending_of }
 
 fn fours(count: Size) -> List<u64> { List.filled(count, u64(4)) }
 

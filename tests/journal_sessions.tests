@@ -2,9 +2,9 @@
 
 import random
 import retrace { NoRoom, Options, Recorder, Recovery, Replayer, ReplayPercent }
-import ./journals { zeros }
+import ./helpers { checkpoints_in, zeros }
 import ./plain
-import ./sessions { Played, Scrambler, Shape, ShortInterval }
+import ./scrambler { Played, Scrambler, Shape, ShortInterval, offer, transcript }
 
 data Announced { input: List<u8>, draws: List<u64> }
 
@@ -93,7 +93,7 @@ fn journals_of(played: [Played], shape: Shape, options: Options, seed: u64) -> L
       needed = refusal.needed
     }
 
-    expect needed == sessions.offer(edit without, move)?.needed
+    expect needed == offer(edit without, move)?.needed
     expect recorder.report() == without.report()
 
     _ = model.record(move.input, move.draws, move.state.size)
@@ -108,7 +108,7 @@ fn journals_of(played: [Played], shape: Shape, options: Options, seed: u64) -> L
 fn expect_recovers(bytes: [u8], account: Account, played: [Played]) {
   Recovery { report, ignored_bytes } = Recovery.read(bytes)
   expect ignored_bytes == bytes.size - account.size and report.last_move() == account.last_move
-  expect report.checkpoints.map(kept => Int(kept.move)) == account.checkpoints
+  expect checkpoints_in(report) == account.checkpoints
   expect report.checkpoints.all(kept => kept.state == played[kept.move].state)
   for number in report.first_move() + 1..=report.last_move() {
     move = report.move(number) else panic("a move is missing")
@@ -126,7 +126,7 @@ test "every journal of a session gives what was played, and replays exactly" (
   replay_percent: ReplayPercent,
   seed: u64,
 ) {
-  played = sessions.transcript(shape, seed)
+  played = transcript(shape, seed)
   for journal in journals_of(played, shape, Options { checkpoint_every, replay_percent }, seed) {
     expect_recovers(journal.bytes, journal.now(), played)
 
@@ -144,7 +144,7 @@ test "after any damage to an entry, recovery gives just what came before it" (
   damage: Damage,
   seed: u64,
 ) {
-  played = sessions.transcript(shape, seed)
+  played = transcript(shape, seed)
   journals = journals_of(played, shape, Options { checkpoint_every: 5 }, seed)
   var rng = random.new(seed)
   for index, journal in journals {
@@ -161,7 +161,7 @@ test "after any damage to an entry, recovery gives just what came before it" (
     rest = match damage {
       :cut => copy bytes[from..at]
       :flip => concat([bytes[from..at], [wrong], bytes[at + 1..]])
-      :zero_the_rest => concat([bytes[from..at], [wrong], List.filled(500, u8(0))])
+      :zero_the_rest => concat([bytes[from..at], [wrong], zeros(500)])
       :lose_it => copy bytes[to..]
       :repeat_the_last => copy bytes[earlier..]
       :swap_two => concat([bytes[to..later], bytes[from..to], bytes[later..]])

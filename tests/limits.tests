@@ -1,20 +1,8 @@
 // Reports with a size limit, through the package as a user sees it.
 
-import retrace { LimitTooSmall, NoRoom, NotRetained, Recorder, Replayer, Report }
-import ./journals { Dial, Session, angle_after, moves_in, zeros }
-
-// Each plain move has the input 7 and the draw 3, and turns README.md's dial by 21.
-pub fn after_plain_moves(count: Size, budget: Size = 4096) -> Recorder {
-  var recorder = Recorder.new(budget, [0])
-  for move in 1..=count { recorder.record([7], [3], [u8.wrap(21 * move)]) }
-  recorder
-}
-
-// A report's size, and its first and last moves.
-pub fn extent_of(bytes: [u8]) -> (Int, Int, Int) {
-  (first, last) = moves_in(Report.read(bytes))
-  (bytes.size, first, last)
-}
+import retrace { LimitTooSmall, NoRoom, NotRetained, Replayer, Report }
+import ./dial { Dial, Session, after_plain_moves, angle_after }
+import ./helpers { extent_of, moves_in, zeros }
 
 test "a report that fits is just the one with no limit" {
   recorder = after_plain_moves(100)

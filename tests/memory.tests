@@ -3,10 +3,11 @@
 
 import retrace { Options, Recorder }
 import sim
-import ./limits { after_plain_moves, extent_of }
+import ./dial { after_plain_moves }
+import ./helpers { extent_of, zeros }
 
 fn allocated_by_new(budget: Size, state_size: Size, options: Options) -> Int {
-  state = List.filled(state_size, u8(0))
+  state = zeros(state_size)
   sim.bytes_allocated(() => { _ = Recorder.new(budget, state, options) })
 }
 
@@ -38,7 +39,7 @@ fn journal_three_moves(edit recorder: Recorder, large: [u8], edit out: List<u8>)
 test "an entry allocates nothing if the buffer has just enough room" {
   var recorder = Recorder.new(4096, [0], Options { checkpoint_every: 2 })
   _ = recorder.start_journal()
-  large = List.filled(5000, u8(0))
+  large = zeros(5000)
 
   var rehearsal = copy recorder, entries = List<u8>()
   journal_three_moves(edit rehearsal, large, edit entries)

@@ -2,72 +2,10 @@
 // NOTES.md against a full transcript.
 
 import random
-import retrace {
-  Draws, Game, LimitTooSmall, NoRoom, NotRetained, Options, Recorder, Replayer, ReplayPercent,
-  Report,
-}
-import xxh
+import retrace { LimitTooSmall, NotRetained, Options, Recorder, Replayer, ReplayPercent, Report }
+import ./helpers { checkpoints_in }
 import ./plain
-
-// A game whose state changes size, and depends on every input and draw so far.
-pub data Scrambler { state: List<u8> = [], largest_state: Int }
-
-fn Scrambler.play(edit self, input: [u8], draws: [u64]) {
-  var seed = xxh.xxh64(input, xxh.xxh64(@state))
-  for draw in draws { seed = xxh.xxh64(draw.le_bytes(), seed) }
-  var rng = random.new(seed)
-  @state = rng.bytes(8 + rng.below(@largest_state - 7))
-}
-
-fn draws_for(input: [u8]) -> Size { input.size % 4 }
-
-pub Scrambler is Game {
-  fn save(self, edit out: List<u8>) { out.extend(@state) }
-
-  fn load(edit self, state: [u8]) -> Bool {
-    @state = state
-    true
-  }
-
-  fn replay(edit self, input: [u8], edit draws: Draws) {
-    @play(input, List.filled_by(draws_for(input), _ => draws.next()))
-  }
-}
-
-// From a budget that holds a hundred checkpoints, to one that often refuses a move.
-pub table Shape | budget: Size | largest_state: Int | largest_input: Int {
-  roomy         | 7000         | 16                 | 3
-  typical       | 3000         | 100                | 8
-  large_states  | 1500         | 500                | 8
-  large_moves   | 1500         | 30                 | 400
-  cramped       | 700          | 700                | 200
-}
-
-pub type ShortInterval = Int where 1 <= it <= 12
-
-pub data Played { input: List<u8>, draws: List<u64>, state: List<u8> }
-
-// Returns every move of a session, starting with move 0.
-pub fn transcript(shape: Shape, seed: u64) -> List<Played> {
-  var rng = random.new(seed), game = Scrambler { largest_state: shape.largest_state }
-  var played: List<Played> = [Played { input: [], draws: [], state: [] }]
-  for _ in 0..400 {
-    input = rng.bytes(rng.between(0, shape.largest_input))
-    draws = List.filled_by(draws_for(input), _ => rng.next() >> rng.below(64))
-    game.play(input, draws)
-    played.push(Played { input, draws, state: game.state })
-  }
-
-  played
-}
-
-// Returns the refusal, if there is one.
-pub fn offer(edit recorder: Recorder, move: Played) -> NoRoom? {
-  recorder.record(move.input, move.draws, move.state) catch NoRoom(refusal) { return refusal }
-  none
-}
-
-fn checkpoint_moves(report: Report) -> List<Int> { report.checkpoints.map(kept => Int(kept.move)) }
+import ./scrambler { Scrambler, Shape, ShortInterval, offer, recorded, transcript }
 
 test "it keeps what a plain version keeps, after every move" (
   shape: Shape,
@@ -83,7 +21,7 @@ test "it keeps what a plain version keeps, after every move" (
 
     bytes = recorder.report()
     report = Report.read(bytes)
-    expect checkpoint_moves(report) == model.checkpoints and report.last_move() == model.last_move
+    expect checkpoints_in(report) == model.checkpoints and report.last_move() == model.last_move
     expect bytes.size < shape.budget
   }
 }
@@ -114,7 +52,7 @@ test "every retained move has its input and draws, and a seek gives its exact st
     }
 
     // Those steps only loaded the first checkpoint.
-    for number in reverse checkpoint_moves(replayer.report) {
+    for number in reverse checkpoints_in(replayer.report) {
       replayer.seek(number)
       expect replayer.game.state == played[number].state
     }
@@ -133,7 +71,7 @@ test "the newest checkpoint stays, and thinning only leaves gaps that are short 
     was_refused = recorder.last_move() < recorder.moves_played
     _ = offer(edit recorder, move)
     bytes = recorder.report()
-    kept = checkpoint_moves(Report.read(bytes))
+    kept = checkpoints_in(Report.read(bytes))
     expect was_refused or kept.has(try ever_taken.last())
     ever_taken.push_unique(try kept.last())
 
@@ -145,13 +83,6 @@ test "the newest checkpoint stays, and thinning only leaves gaps that are short 
   }
 }
 
-// Returns the recorder as the session leaves it.
-pub fn recorded(played: [Played], shape: Shape, options: Options) -> Recorder {
-  var recorder = Recorder.new(shape.budget, played[0].state, options)
-  for move in played[1..] { _ = offer(edit recorder, move) }
-  recorder
-}
-
 test "a report since any move starts at the checkpoint before, and leaves out nothing after it" (
   shape: Shape,
   checkpoint_every: ShortInterval,
@@ -161,7 +92,7 @@ test "a report since any move starts at the checkpoint before, and leaves out no
   played = transcript(shape, seed)
   recorder = recorded(played, shape, Options { checkpoint_every, replay_percent })
   whole = recorder.report()
-  kept = checkpoint_moves(Report.read(whole))
+  kept = checkpoints_in(Report.read(whole))
   expect recorder.report(since: Int.min_value()) == whole
 
   // The answer only changes at a checkpoint.
@@ -169,7 +100,7 @@ test "a report since any move starts at the checkpoint before, and leaves out no
     bytes = recorder.report(since)
     report = Report.read(bytes)
     start = kept.last_where(move => move < since) else kept[0]
-    expect checkpoint_moves(report) == kept.filter(move => move >= start)
+    expect checkpoints_in(report) == kept.filter(move => move >= start)
     expect report.checkpoints.all(checkpoint => checkpoint.state == played[checkpoint.move].state)
     expect report.last_move() == recorder.last_move()
     for number in start + 1..=report.last_move() {
