@@ -21,6 +21,21 @@ pub Dial is Game {
   }
 }
 
+// This build turns one too far whenever it stands at 43. In 100 plain moves, that's only move 64,
+// which has a checkpoint.
+pub data BuggyDial { dial: Dial = Dial {} }
+
+pub BuggyDial is Game {
+  fn save(self, edit out: List<u8>) { @dial.save(edit out) }
+
+  fn load(edit self, state: [u8]) -> Bool { @dial.load(state) }
+
+  fn replay(edit self, input: [u8], edit draws: Draws) {
+    if @dial.angle == 43 { @dial.angle += 1 }
+    @dial.replay(input, edit draws)
+  }
+}
+
 pub fn after_plain_moves(count: Size, budget: Size = 4096) -> Recorder {
   var recorder = Recorder.new(budget, [0])
   for move in 1..=count { recorder.record([7], [3], [u8.wrap(21 * move)]) }

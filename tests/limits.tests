@@ -33,6 +33,16 @@ test "a limit may shorten a report since a move, and never lengthens it" {
   expect recorder.report_within(305, since: 32) == bytes
 }
 
+test "a limit applies to a report since a move, and may leave that move out" {
+  recorder = after_plain_moves(100)
+  expect extent_of(recorder.report_within(each(825, 565), since: 64)) == (565, 32, 100)
+  expect extent_of(recorder.report_within(564, since: 64)) == (305, 64, 100)
+  expect recorder.report_within(44, since: 64) fails LimitTooSmall { needed: 45 }
+
+  expect extent_of(after_plain_moves(96).report_within(272, since: 96)) == (13, 96, 96)
+  expect after_plain_moves(96).report_within(12, since: 96) fails LimitTooSmall { needed: 13 }
+}
+
 test "a limit applies to a history that has been thinned and cut" {
   recorder = after_plain_moves(10_000)
   expect moves_in(Report.read(recorder.report_within(3247))) == (9600, 10_000)
