@@ -23,11 +23,13 @@ fn hung() -> Session {
 }
 
 test "an unfinished move takes as many draws as the budget has bytes, and stays unfinished" {
-  (budget, size) = each((4096, 28_702), (515, 3635))
+  (budget, draw, size) =
+    each((4096, u64(4), 28_702), (515, u64(4), 3635), (515, u64.max_value(), 8270))
   var session = Session.new(budget: budget)
-  hang(edit session, budget)
+  hang(edit session, budget, draw)
   expect session.file.size == size
-  expect ending_of(session.file) == Ending { last_move: 0, unfinished: (1, [13], fours(budget)) }
+  expect ending_of(session.file)
+    == Ending { last_move: 0, unfinished: (1, [13], List.filled(budget, draw)) }
   expect session.recorder.start_journal() fails :move_is_unfinished
 }
 

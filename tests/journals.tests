@@ -5,7 +5,7 @@ import retrace {
   Report,
 }
 import ./dial { Dial, Ending, Session, angle_after, ending_of }
-import ./helpers { checkpoints_in, moves_in, zeros }
+import ./helpers { checkpoints_in, extent_of, moves_in, zeros }
 
 fn crashed_in_move_41(angle: u8 = 0) -> Session {
   var session = Session.new(angle)
@@ -71,6 +71,12 @@ test "recorded moves are recovered, with the checkpoints that the recorder took"
   expect moves_in(recovery.report) == (0, 40) and checkpoints_in(recovery.report) == [0, 32]
 }
 
+test "a journal of 100 plain moves has these very bytes" {
+  var session = Session.new()
+  session.play_plain(100)
+  expect session.file.size == 2826 and session.file.ends_with([0x8e, 0x35, 0x50, 0xbc])
+}
+
 test "the journal carries on across a refused move" {
   var session = Session.new()
   session.play_plain(10)
@@ -96,6 +102,29 @@ test "the journal carries on across a refused move" {
   fresh = session.recorder.start_journal()
   expect moves_in(Recovery.read(fresh).report) == (12, 12)
   expect not session.recorder.is_fresh_journal_due()
+}
+
+test "once the state has outgrown the budget, the report stops and the journal keeps growing" {
+  var Session { recorder, file, .. } = Session.new()
+  state = zeros(5000)
+  for _ in 1..=471 { recorder.record_with_entry([7], [3], state, edit file) }
+  for _ in 472..=1000 {
+    expect recorder.record_with_entry([7], [3], state, edit file) fails NoRoom { needed: 25_000 }
+  }
+
+  expect extent_of(recorder.report()) == (3782, 0, 471)
+  report = Recovery.read(file).report
+  expect file.size == 14_023 and moves_in(report) == (0, 1000) and checkpoints_in(report) == [0]
+  expect not recorder.is_fresh_journal_due()
+  expect recorder.start_journal() fails :move_was_refused
+}
+
+test "with no journal, a move has no entry, and one that's refused fails with just that" {
+  var recorder = Recorder.new(4096, [0]), out = List<u8>()
+  expect recorder.record_with_entry(zeros(5000), [], [0], edit out) fails NoRoom { needed: 25_035 }
+  expect recorder.record_with_entry([7], [3], [21], edit out) fails NoJournal {}
+  expect out.is_empty() and recorder.last_move() == 2
+  expect not recorder.is_fresh_journal_due()
 }
 
 test "a move that's recorded without its entry ends the journal, and later ones are still kept" {

@@ -1,6 +1,6 @@
 // Reports with a size limit, through the package as a user sees it.
 
-import retrace { LimitTooSmall, NoRoom, NotRetained, Replayer, Report }
+import retrace { LimitTooSmall, NoRoom, NotRetained, Recorder, Replayer, Report }
 import ./dial { Dial, Session, after_plain_moves, angle_after }
 import ./helpers { extent_of, moves_in, zeros }
 
@@ -93,4 +93,14 @@ test "the size counts the number of the move that the shortened report starts at
   recorder = after_plain_moves(160)
   expect extent_of(recorder.report_within(274)) == (274, 128, 160)
   expect extent_of(recorder.report_within(273)) == (14, 160, 160)
+}
+
+test "a limit with room for only one state may leave no move to rerun" {
+  var recorder = Recorder.new(16 << 20, zeros(33_000))
+  for _ in 0..991 { recorder.record([7], [3], zeros(33_000)) }
+  expect extent_of(recorder.report_within(65_536)) == (33_264, 960, 991)
+
+  recorder.record([7], [3], zeros(33_000))
+  expect extent_of(recorder.report_within(65_536)) == (33_015, 992, 992)
+  expect extent_of(recorder.report_within(66_500)) == (66_276, 960, 992)
 }

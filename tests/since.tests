@@ -2,7 +2,7 @@
 
 import retrace { Divergence, NoRoom, Replayer, Report }
 import ./dial { BuggyDial, after_plain_moves }
-import ./helpers { extent_of, moves_in, zeros }
+import ./helpers { checkpoints_of, extent_of, moves_in, zeros }
 
 test "a report since the move with the bug shows the bug" {
   bytes = after_plain_moves(100).report(since: 64)
@@ -19,6 +19,15 @@ test "a report since a move starts at the latest checkpoint before it" {
 
   expect extent_of(after_plain_moves(96).report(since: 96)) == (273, 64, 96)
   expect extent_of(after_plain_moves(96).report(since: 97)) == (13, 96, 96)
+}
+
+test "after long play, a report has these very bytes, and can start at a later checkpoint" {
+  recorder = after_plain_moves(10_000)
+  whole = recorder.report()
+  expect whole.size == 3247 and whole.ends_with([0x15, 0x09, 0xd2, 0x51])
+  expect checkpoints_of(whole) == [9600, 9728, 9792, 9824, 9856, 9888, 9920, 9952, 9984]
+  expect recorder.report(since: 9601) == whole and recorder.report(since: 9728) == whole
+  expect extent_of(recorder.report(since: 9729)) == (2219, 9728, 10_000)
 }
 
 test "a report since the move that began a new history has just that move's state" {
