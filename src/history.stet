@@ -5,28 +5,24 @@
 //   log             ▼────────────────▼────────▼───────▼────▶ log_end
 //
 // The log is a single chain, which grows at its end and is only ever cut at a checkpoint. Each
-// checkpoint is a chain of its own, which holds a header and then the state, and whose last link
-// leads to the next checkpoint. So there's no index outside the pool to run out or to grow.
+// checkpoint is a chain of its own (checkpoints.stet), whose last link leads to the next
+// checkpoint. So there's no index outside the pool to run out or to grow.
 
 import leb128
-import ./chunks { Chain, Chunk, Place, Pool }
+import ./checkpoints { Header, header_size }
+import ./chunks { Chain, Place, Pool }
 import ./moves { NewMove, Turn }
 import ./reports { Excerpt, LimitTooSmall, Stretch }
 import ./thinning { ReplayPercent }
 
-// A checkpoint's header. `log` is where the move after it starts.
-data Checkpoint { move: Size, state_size: Size, log: Place, first: Chunk, last: Chunk }
-
-const header_size = 36
-
 // A checkpoint that's still kept, and its position among the pool's chains. The log's is 0.
-spec data Kept { header: Checkpoint, chain: Int }
+spec data Kept { header: Header, chain: Int }
 
 pub type History {
   pool: Pool,
   pub readonly replay_percent: ReplayPercent,
-  oldest: Checkpoint,
-  newest: Checkpoint,
+  oldest: Header,
+  newest: Header,
   log_end: Place,
   pub readonly last_move: Size,
 
@@ -56,11 +52,8 @@ pub type History {
   claim @pool.chains[0].freed == @oldest.log.offset / chunks.chunk_size
   claim @pool.free + @pool.chains[0].held() + @kept.sum(kept => kept.chunks()) == @pool.capacity()
 
-// The chunks that a checkpoint of a state of this size takes.
-pub fn checkpoint_chunks(state_size: Size) -> Size { chunks.needed_for(header_size + state_size) }
-
 // The fewest chunks that hold a history: one checkpoint, and an empty log.
-pub fn chunks_to_start(state_size: Size) -> Size { checkpoint_chunks(state_size) + 1 }
+pub fn chunks_to_start(state_size: Size) -> Size { checkpoints.chunks_for(state_size) + 1 }
 
 pub fn History.new(capacity: u32, replay_percent: ReplayPercent, state: [u8]) -> History {
   require chunks_to_start(state.size) <= capacity
@@ -71,7 +64,7 @@ pub fn History.new(capacity: u32, replay_percent: ReplayPercent, state: [u8]) ->
 
   var pool = Pool.new(capacity)
   log_end = pool.start_chain()
-  only = write_checkpoint(edit pool, 0, log_end, state)
+  only = checkpoints.write(edit pool, 0, log_end, state)
   History {
     pool,
     replay_percent,
@@ -107,7 +100,7 @@ pub fn History.restart(edit self, move: Size, state: [u8], played: ProofOnly<Lis
   prove @pool.chain_of(@newest.log.chunk) == 0
   @pool.release_front(@newest.log, @log_end)
 
-  @newest = write_checkpoint(edit @pool, move, @log_end, state)
+  @newest = checkpoints.write(edit @pool, move, @log_end, state)
   @oldest = @newest
   @last_move = move
   @played = played
@@ -125,7 +118,7 @@ pub fn History.bytes_logged(self) -> Size { @log_end.offset }
 // of the log from there on.
 pub fn History.pinned_with(self, move_size: Size) -> Size {
   log_chunks = @newest.log.chunks_until(@log_end) + 1 + @log_end.growth(move_size)
-  checkpoint_chunks(@newest.state_size) + log_chunks
+  checkpoints.chunks_for(@newest.state_size) + log_chunks
 }
 
 pub fn History.add_move(edit self, move: NewMove, turn: ProofOnly<Turn>) {
@@ -161,7 +154,7 @@ pub fn History.add_move(edit self, move: NewMove, turn: ProofOnly<Turn>) {
 }
 
 pub fn History.can_add_checkpoint(self, state_size: Size) -> Bool {
-  @pinned_with(0) + checkpoint_chunks(state_size) <= @capacity()
+  @pinned_with(0) + checkpoints.chunks_for(state_size) <= @capacity()
 }
 
 // Adds the state after the last move. The checkpoint before it stays pinned until it's complete.
@@ -183,8 +176,8 @@ pub fn History.add_checkpoint(edit self, state: [u8]) {
   claim before History.thin_one(now) { now.pool.free < needed }
   claim before History.drop_oldest_stretch(now) { now.pool.free < needed and not now.can_thin() }
 
-  @make_room(checkpoint_chunks(state.size))
-  added = write_checkpoint(edit @pool, @last_move, @log_end, state)
+  @make_room(checkpoints.chunks_for(state.size))
+  added = checkpoints.write(edit @pool, @last_move, @log_end, state)
   prove @pool.chain_of(@newest.last) == @kept[@kept.size - 1].chain
   @pool.link(@newest.last, added.first)
 
@@ -256,13 +249,13 @@ pub fn History.first_move_within(self, limit: Int, since: Int) -> Size fails Lim
     if size <= limit { return start.move }
 
     next = @after(start) else fail LimitTooSmall { needed: size }
-    stretches -= start.stretch_size(next.log)
+    stretches -= stretch_size(start, next.log)
     start = next
     spec at += 1
   }
 }
 
-fn History.starting_checkpoint(self, since: Int) -> Checkpoint {
+fn History.starting_checkpoint(self, since: Int) -> Header {
   claim never panics
   claim terminates
   claim result == @kept[@start_for(since)].header and @index_of(result) == @start_for(since)
@@ -281,7 +274,7 @@ fn History.starting_checkpoint(self, since: Int) -> Checkpoint {
   start
 }
 
-fn History.put_stretches(self, start: Checkpoint, edit out: List<u8>) {
+fn History.put_stretches(self, start: Header, edit out: List<u8>) {
   spec index = @index_of(start)
   spec excerpt = @excerpt(index)
 
@@ -295,7 +288,7 @@ fn History.put_stretches(self, start: Checkpoint, edit out: List<u8>) {
   claim out.size - old out.size <= @capacity() * chunks.chunk_size - 19
 
   spec var at = index
-  var remaining: Checkpoint? = start
+  var remaining: Header? = start
   while remaining is some(checkpoint) {
     spec left = @kept.size - at
 
@@ -318,7 +311,7 @@ fn History.put_stretches(self, start: Checkpoint, edit out: List<u8>) {
   prove @log_end.offset - start.log.offset <= @pool.chains[0].held() * chunks.chunk_size
 }
 
-fn History.put_stretch(self, start: Checkpoint, edit out: List<u8>) {
+fn History.put_stretch(self, start: Header, edit out: List<u8>) {
   spec index = @index_of(start)
 
   proved require @is_kept(start)
@@ -349,7 +342,7 @@ fn History.put_stretch(self, start: Checkpoint, edit out: List<u8>) {
 }
 
 // The number of bytes that `put_stretches` would append.
-fn History.stretches_size(self, start: Checkpoint) -> Int {
+fn History.stretches_size(self, start: Header) -> Int {
   spec index = @index_of(start)
 
   proved require @is_kept(start)
@@ -366,20 +359,20 @@ fn History.stretches_size(self, start: Checkpoint) -> Int {
     decreases @last_move - checkpoint.move
 
     proof size_of_stretch(self, at)
-    size += checkpoint.stretch_size(next.log)
+    size += stretch_size(checkpoint, next.log)
     checkpoint = next
     spec at += 1
   }
 
   proof size_of_stretch(self, at)
-  size + checkpoint.stretch_size(@log_end)
+  size + stretch_size(checkpoint, @log_end)
 }
 
 // The size in a report of this checkpoint, and of the moves from there up to `end`.
-fn Checkpoint.stretch_size(self, end: Place) -> Int {
-  moves_size = end.offset - @log.offset
-  moves.varint_size(u64(@state_size))
-    + @state_size
+fn stretch_size(start: Header, end: Place) -> Int {
+  moves_size = end.offset - start.log.offset
+  moves.varint_size(u64(start.state_size))
+    + start.state_size
     + moves.varint_size(u64(moves_size))
     + moves_size
 }
@@ -387,7 +380,7 @@ fn Checkpoint.stretch_size(self, end: Place) -> Int {
 // Thinning comes first, since it loses no play.
 fn History.make_room(edit self, needed: Size) {
   proved require @pinned_with(0) + needed <= @capacity()
-  claim before Checkpoint.release(released, _) { released.first != old @newest.first }
+  claim before Header.release(released, _) { released.first != old @newest.first }
   claim @newest == old @newest
   claim never panics
   claim terminates
@@ -407,7 +400,7 @@ fn History.make_room(edit self, needed: Size) {
 // The search is short however many checkpoints there are. It only passes those whose gaps are wide
 // for their age, so their number grows with the logarithm of the history's length.
 fn History.thin_one(edit self) -> Bool {
-  claim before Checkpoint.release(released, _) { released.first != old @newest.first }
+  claim before Header.release(released, _) { released.first != old @newest.first }
   claim never panics
   claim terminates
   claim @has_same_end(old self)
@@ -450,7 +443,7 @@ fn History.thin_one(edit self) -> Bool {
 // Drops the oldest checkpoint together with the moves that only it could replay.
 fn History.drop_oldest_stretch(edit self) {
   proved require @kept.size > 1
-  claim before Checkpoint.release(released, _) { released.first != old @newest.first }
+  claim before Header.release(released, _) { released.first != old @newest.first }
   claim never panics
   claim @has_same_end(old self) and @kept == (old @kept)[1..] and @pool.free > old @pool.free
 
@@ -463,7 +456,7 @@ fn History.drop_oldest_stretch(edit self) {
   @kept = proof_only(@kept[1..])
 }
 
-fn History.after(self, checkpoint: Checkpoint) -> Checkpoint? {
+fn History.after(self, checkpoint: Header) -> Header? {
   proved require @is_kept(checkpoint)
   claim never panics
   claim every at, kept in @kept {
@@ -475,77 +468,8 @@ fn History.after(self, checkpoint: Checkpoint) -> Checkpoint? {
   spec at = @index_of(checkpoint)
   prove at + 1 < @kept.size and @pool.after(checkpoint.last) == @kept[at + 1].header.first
   prove @pool.chain_of(@kept[at + 1].header.first) == @kept[at + 1].chain
-  prove @kept[at + 1].header.has_header(@pool.chains[@kept[at + 1].chain].bytes[..header_size])
-  read_header(@pool, @pool.after(checkpoint.last))
-}
-
-fn Checkpoint.release(self, edit pool: Pool) {
-  spec id = (old pool).chain_of(@first)
-  spec chain = (old pool.chains)[id]
-
-  proved require pool.starts_chain(@first) and chain.has_chunk(chain.chunks.size - 1, @last)
-  proved require chain.bytes.size == header_size + @state_size <= Size.largest()
-  claim never panics
-  claim pool.has_changed(old pool, id, Chain { ..chain, freed: chain.chunks.size })
-  claim pool.free == old pool.free + checkpoint_chunks(@state_size)
-
-  pool.release(@first, @last, checkpoint_chunks(@state_size))
-}
-
-fn write_checkpoint(edit pool: Pool, move: Size, log: Place, state: [u8]) -> Checkpoint {
-  proved require checkpoint_chunks(state.size) <= pool.free
-  claim never panics
-  claim terminates
-  claim result.move == move and result.log == log
-  claim pool.chains.size == old pool.chains.size + 1 and (old pool.chains).is_prefix_of(pool.chains)
-  claim result.is_stored_in(pool.chains[old pool.chains.size], state)
-  claim pool.free == old pool.free - checkpoint_chunks(state.size)
-  claim pool.capacity() == (old pool).capacity()
-
-  var end = pool.start_chain()
-  first = end.chunk
-  pool.extend(edit end, [u8(0); header_size])
-  pool.extend(edit end, state)
-
-  // The header is filled in afterward, since it names the chain's last chunk.
-  written = Checkpoint { move, state_size: state.size, log, first, last: end.chunk }
-  pool.overwrite(first, written.header())
-  written
-}
-
-fn Checkpoint.header(self) -> [u8; header_size] {
-  claim @has_header(result)
-
-  var header = [u8(0); header_size]
-  header.store_le64(0, u64(@move))
-  header.store_le64(8, u64(@state_size))
-  header.store_le64(16, u64(@log.offset))
-  header.store_le32(24, @log.chunk)
-  header.store_le32(28, @log.previous)
-  header.store_le32(32, @last)
-  header
-}
-
-fn read_header(pool: Pool, first: Chunk) -> Checkpoint {
-  spec chain = pool.chains[pool.chain_of(first)]
-
-  proved require pool.starts_chain(first) and chain.bytes.size >= header_size
-  proved require any stored: Checkpoint { stored.has_header(chain.bytes[..header_size]) }
-  claim never panics
-  claim result.first == first and result.has_header(chain.bytes[..header_size])
-
-  header = pool.contents(first)
-  Checkpoint {
-    move: Size(header.load_le64(0)),
-    state_size: Size(header.load_le64(8)),
-    log: Place {
-      offset: Size(header.load_le64(16)),
-      chunk: header.load_le32(24),
-      previous: header.load_le32(28),
-    },
-    first,
-    last: header.load_le32(32),
-  }
+  prove @kept[at + 1].header.is_encoded_as(@pool.chains[@kept[at + 1].chain].bytes[..header_size])
+  checkpoints.read_header(@pool, @pool.after(checkpoint.last))
 }
 
 // ## What the claims say
@@ -596,11 +520,11 @@ spec fn History.size_from(self, index: Int) -> Int {
   @excerpt(0).stretches_from(index).size
 }
 
-spec fn History.is_kept(self, checkpoint: Checkpoint) -> Bool {
+spec fn History.is_kept(self, checkpoint: Header) -> Bool {
   any kept in @kept { kept.header == checkpoint }
 }
 
-spec fn History.index_of(self, checkpoint: Checkpoint) -> Int {
+spec fn History.index_of(self, checkpoint: Header) -> Int {
   @kept.find_where(kept => kept.header == checkpoint) else 0
 }
 
@@ -644,31 +568,6 @@ spec fn Kept.is_stored(self, chains: [Chain], played: [Turn]) -> Bool {
   0 < @chain < chains.size
     and @header.move < played.size
     and @header.is_stored_in(chains[@chain], played[@header.move].state)
-}
-
-spec fn Checkpoint.is_stored_in(self, chain: Chain, state: [u8]) -> Bool {
-  @state_size == state.size
-    and chain.has_chunk(0, @first)
-    and chain.has_chunk(chain.chunks.size - 1, @last)
-    and chain.bytes.size == header_size + state.size <= Size.largest()
-    and @has_header(chain.bytes[..header_size])
-    and chain.bytes[header_size..] == state
-}
-
-spec fn Checkpoint.has_header(self, header: [u8]) -> Bool {
-  header.size == header_size
-    and header.load_le64(0) == @move
-    and header.load_le64(8) == @state_size
-    and header.load_le64(16) == @log.offset
-    and header.load_le32(24) == @log.chunk
-    and header.load_le32(28) == @log.previous
-    and header.load_le32(32) == @last
-}
-
-spec fn Checkpoint.is_followed_in(self, log: Chain, played: [Turn]) -> Bool {
-  log.has(@log)
-    and @move < played.size
-    and log.bytes[@log.offset..] == moves.turns_bytes(played[@move + 1..])
 }
 
 spec fn are_in_order(kept: [Kept]) -> Bool {
