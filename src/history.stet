@@ -200,7 +200,7 @@ pub fn History.report(self, since: Int) -> List<u8> {
 
   start = @starting_checkpoint(since)
   proof moves.varint_is_short(start.move)
-  reports.framed(start.move, (edit out) => @put_stretches(start, edit out))
+  reports.write(start.move, (edit out) => @put_stretches(start, edit out))
 }
 
 // Returns the first move of the longest report that fits the limit, and starts no earlier than the
@@ -244,12 +244,12 @@ pub fn History.first_move_within(self, limit: Int, since: Int) -> Size fails Lim
     proof stretches_are_bounded(self, at)
     proof the_newest_report_is_shortest(self, at)
     prove @start_for(start.move + 1) == at
-    size = reports.frame_size(start.move) + stretches
+    size = reports.size_of(start.move, stretches)
     prove size == @report_size(at)
     if size <= limit { return start.move }
 
     next = @after(start) else fail LimitTooSmall { needed: size }
-    stretches -= stretch_size(start, next.log)
+    stretches -= reports.stretch_size(start.state_size, @moves_size(start, next))
     start = next
     spec at += 1
   }
@@ -284,7 +284,7 @@ fn History.put_stretches(self, start: Header, edit out: List<u8>) {
   claim out == old out + excerpt.stretches_from(0)
 
   // A stretch's two varints take at most 18 bytes, which is 19 fewer than a checkpoint's chunks
-  // have beside its state. The report's frame fits in what one stretch saves.
+  // have beside its state. The rest of the report fits in what one stretch saves.
   claim out.size - old out.size <= @capacity() * chunks.chunk_size - 19
 
   spec var at = index
@@ -321,24 +321,48 @@ fn History.put_stretch(self, start: Header, edit out: List<u8>) {
   claim out.size - old out.size
     <= 18 + start.state_size + (@after(start)?.log else @log_end).offset - start.log.offset
 
-  leb128.put(edit out, u64(start.state_size))
-  prove @pool.chain_of(start.first) == @kept[index].chain
-  @pool.copy_to(start.first, header_size, start.state_size, edit out)
-  prove out == old out + leb128.encoding(start.state_size) + @stretch(index).state
-
-  end = @after(start)?.log else @log_end
-  spec end_move = @kept.get(index + 1)?.header.move else @last_move
-  proof moves.split_turns(@played, start.move + 1, end_move + 1)
-  prove @pool.chains[0].bytes[end.offset..] == moves.turns_bytes(@played[end_move + 1..])
-  prove @pool.chains[0].bytes[start.log.offset..end.offset]
-    == moves.turns_bytes(@stretch(index).turns)
-
-  moves_size = end.offset - start.log.offset
+  moves_size = @moves_size(start, @after(start))
   proof moves.varint_is_short(start.state_size)
   proof moves.varint_is_short(moves_size)
-  leb128.put(edit out, u64(moves_size))
-  prove @pool.chain_of(start.log.chunk) == 0
-  @pool.copy_to(start.log.chunk, start.log.offset, moves_size, edit out)
+  reports.put_stretch(
+    start.state_size,
+    moves_size,
+    edit out,
+    (edit bytes) => @put_state(start, edit bytes),
+    (edit bytes) => @put_moves(start, moves_size, edit bytes),
+  )
+}
+
+// The size of the moves between a checkpoint and the one after it, or the end of the log.
+fn History.moves_size(self, checkpoint: Header, next: Header?) -> Size {
+  proved require @is_kept(checkpoint) and next == @next_of(checkpoint)
+  claim never panics
+  claim result == moves.turns_bytes(@turns_after(checkpoint)).size
+
+  proof log_of_stretch(self, checkpoint)
+  (next?.log else @log_end).offset - checkpoint.log.offset
+}
+
+fn History.put_state(self, checkpoint: Header, edit out: List<u8>) {
+  proved require @is_kept(checkpoint)
+  claim never panics
+  claim terminates
+  claim out == old out + @played[checkpoint.move].state
+
+  prove @pool.chain_of(checkpoint.first) == @kept[@index_of(checkpoint)].chain
+  @pool.copy_to(checkpoint.first, header_size, checkpoint.state_size, edit out)
+}
+
+// Appends the moves up to the next checkpoint. `size` is their `moves_size`.
+fn History.put_moves(self, checkpoint: Header, size: Size, edit out: List<u8>) {
+  proved require @is_kept(checkpoint) and size == moves.turns_bytes(@turns_after(checkpoint)).size
+  claim never panics
+  claim terminates
+  claim out == old out + moves.turns_bytes(@turns_after(checkpoint))
+
+  proof log_of_stretch(self, checkpoint)
+  prove @pool.chain_of(checkpoint.log.chunk) == 0
+  @pool.copy_to(checkpoint.log.chunk, checkpoint.log.offset, size, edit out)
 }
 
 // The number of bytes that `put_stretches` would append.
@@ -359,22 +383,13 @@ fn History.stretches_size(self, start: Header) -> Int {
     decreases @last_move - checkpoint.move
 
     proof size_of_stretch(self, at)
-    size += stretch_size(checkpoint, next.log)
+    size += reports.stretch_size(checkpoint.state_size, @moves_size(checkpoint, next))
     checkpoint = next
     spec at += 1
   }
 
   proof size_of_stretch(self, at)
-  size + stretch_size(checkpoint, @log_end)
-}
-
-// The size in a report of this checkpoint, and of the moves from there up to `end`.
-fn stretch_size(start: Header, end: Place) -> Int {
-  moves_size = end.offset - start.log.offset
-  moves.varint_size(u64(start.state_size))
-    + start.state_size
-    + moves.varint_size(u64(moves_size))
-    + moves_size
+  size + reports.stretch_size(checkpoint.state_size, @moves_size(checkpoint, none))
 }
 
 // Thinning comes first, since it loses no play.
@@ -528,6 +543,18 @@ spec fn History.index_of(self, checkpoint: Header) -> Int {
   @kept.find_where(kept => kept.header == checkpoint) else 0
 }
 
+// The checkpoint after this one.
+spec fn History.next_of(self, checkpoint: Header) -> Header? {
+  @kept.get(@index_of(checkpoint) + 1)?.header
+}
+
+// The moves from this checkpoint up to the next, or to the last move.
+spec fn History.turns_after(self, checkpoint: Header) -> List<Turn> {
+  require @is_kept(checkpoint)
+
+  @played[checkpoint.move + 1..(@next_of(checkpoint)?.move else @last_move) + 1]
+}
+
 spec fn History.stretch(self, index: Int) -> Stretch {
   require 0 <= index < @kept.size
 
@@ -591,6 +618,22 @@ spec fn are_linked(kept: [Kept], chains: [Chain]) -> Bool {
   every at in 1..kept.size {
     chains.get(kept[at - 1].chain) is some(chain) and chain.next == kept[at].header.first
   }
+}
+
+// The log has just a stretch's moves between the places that two headers name.
+proof fn log_of_stretch(history: History, checkpoint: Header) {
+  require history.is_kept(checkpoint)
+
+  spec next = history.next_of(checkpoint)
+  spec (start, end) = (checkpoint.log.offset, (next?.log else history.log_end).offset)
+
+  claim start <= end <= history.pool.chains[0].bytes.size
+  claim history.pool.chains[0].bytes[start..end]
+    == moves.turns_bytes(history.turns_after(checkpoint))
+
+  end_move = next?.move else history.last_move
+  moves.split_turns(history.played, checkpoint.move + 1, end_move + 1)
+  prove history.pool.chains[0].bytes[end..] == moves.turns_bytes(history.played[end_move + 1..])
 }
 
 // A stretch's size follows from two checkpoints' headers.

@@ -1,5 +1,5 @@
 // Checkpoint "A" after this move, and no moves.
-fn report_at(move: Size) -> List<u8> { reports.framed(move, (edit out) => out.extend([1, 'A', 0])) }
+fn report_at(move: Size) -> List<u8> { reports.write(move, (edit out) => out.extend([1, 'A', 0])) }
 
 // A journal whose frames all have good checksums, whatever is in them.
 fn forged(frames: [List<u8>]) -> List<u8> {

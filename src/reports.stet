@@ -64,8 +64,10 @@ LimitTooSmall is Shown {
   fn text(self) -> Text { "no report fits the limit: the shortest has {@needed} bytes" }
 }
 
+// ## Writing
+
 // Returns a report whose stretches are whatever `put_stretches` appends.
-pub fn framed(first_move: Size, put_stretches: fn(edit List<u8>)) -> List<u8> {
+pub fn write(first_move: Size, put_stretches: fn(edit List<u8>)) -> List<u8> {
   var out = copy magic.bytes
   out.push(version)
   leb128.put(edit out, u64(first_move))
@@ -74,10 +76,31 @@ pub fn framed(first_move: Size, put_stretches: fn(edit List<u8>)) -> List<u8> {
   out
 }
 
-// The size of a report, apart from its stretches.
-pub fn frame_size(first_move: Size) -> Int {
-  header_size + moves.varint_size(u64(first_move)) + checksum_size
+// Appends a stretch. `put_state` and `put_moves` have to append just these numbers of bytes.
+pub fn put_stretch(
+  state_size: Size,
+  moves_size: Size,
+  edit out: List<u8>,
+  put_state: fn(edit List<u8>),
+  put_moves: fn(edit List<u8>),
+) {
+  leb128.put(edit out, u64(state_size))
+  put_state(edit out)
+  leb128.put(edit out, u64(moves_size))
+  put_moves(edit out)
 }
+
+// The size of what `write` returns, if its stretches take this many bytes.
+pub fn size_of(first_move: Size, stretches_size: Int) -> Int {
+  header_size + moves.varint_size(u64(first_move)) + stretches_size + checksum_size
+}
+
+// The number of bytes that `put_stretch` appends.
+pub fn stretch_size(state_size: Size, moves_size: Size) -> Int {
+  moves.varint_size(u64(state_size)) + state_size + moves.varint_size(u64(moves_size)) + moves_size
+}
+
+// ## Reading
 
 pub fn Report.read(bytes: [u8]) -> Report fails BadReport {
   claim never panics

@@ -4,7 +4,7 @@ const stretches: [u8] = [
 ]
 
 fn report_with(contents: [u8], first_move: Size = 7) -> List<u8> {
-  framed(first_move, (edit out) => out.extend(contents))
+  write(first_move, (edit out) => out.extend(contents))
 }
 
 test "a report, worked by hand" {
