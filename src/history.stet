@@ -8,7 +8,6 @@
 // checkpoint is a chain of its own (checkpoints.stet), whose last link leads to the next
 // checkpoint. So there's no index outside the pool to run out or to grow.
 
-import leb128
 import ./checkpoints { Header, header_size }
 import ./chunks { Chain, Place, Pool }
 import ./moves { NewMove, Turn }
@@ -21,8 +20,8 @@ spec data Kept { header: Header, chain: Int }
 pub type History {
   pool: Pool,
   pub readonly replay_percent: ReplayPercent,
-  oldest: Header,
-  newest: Header,
+  pub readonly oldest: Header,
+  pub readonly newest: Header,
   log_end: Place,
   pub readonly last_move: Size,
 
@@ -190,75 +189,12 @@ pub fn History.add_checkpoint(edit self, state: [u8]) {
   @kept = proof_only(@kept + [Kept { header: added, chain: @pool.chains.size - 1 }])
 }
 
-// Returns a report that starts at the latest checkpoint before `since`, or else at the oldest. A
-// checkpoint at `since` won't do, since it has the state after that move and not its input.
-pub fn History.report(self, since: Int) -> List<u8> {
+// Returns the checkpoint that a report since this move starts at: the latest before it, or else the
+// oldest. One at `since` won't do, since it has the state after that move and not its input.
+pub fn History.starting_checkpoint(self, since: Int) -> Header {
   claim never panics
   claim terminates
-  claim result == @excerpt(@start_for(since)).bytes()
-  claim result.size < @capacity() * chunks.chunk_size
-
-  start = @starting_checkpoint(since)
-  proof moves.varint_is_short(start.move)
-  reports.write(start.move, (edit out) => @put_stretches(start, edit out))
-}
-
-// Returns the first move of the longest report that fits the limit, and starts no earlier than the
-// one for `since`. It only reads checkpoints' headers, so the play that's left out is never copied.
-pub fn History.first_move_within(self, limit: Int, since: Int) -> Size fails LimitTooSmall {
-  spec shortest = @report_bytes(@last_move + 1)
-
-  claim never allocates
-  claim never panics
-  claim terminates
-  claim if succeeds {
-    @report_bytes(result + 1).size <= limit
-      and @kept_moves()[@start_for(result + 1)] == result
-      and @start_for(since) <= @start_for(result + 1)
-  }
-
-  claim every move: Int {
-    if move >= since and @report_bytes(move).size <= limit {
-      succeeds and @start_for(result + 1) <= @start_for(move)
-    }
-  }
-
-  claim fails == (limit < shortest.size)
-  claim if fails LimitTooSmall(refusal) { refusal.needed == shortest.size }
-
-  spec var at = @start_for(since)
-  var start = @starting_checkpoint(since)
-  var stretches = @stretches_size(start)
-  prove every move: Int {
-    if move >= since { @start_for(since) <= @start_for(move) }
-  }
-
-  loop {
-    invariant @start_for(since) <= at < @kept.size and start == @kept[at].header
-    invariant stretches == @size_from(at)
-    invariant every passed in @start_for(since)..at { @report_size(passed) > limit }
-    decreases @last_move - start.move
-
-    proof size_of_report(self, at)
-    proof size_of_stretch(self, at)
-    proof stretches_are_bounded(self, at)
-    proof the_newest_report_is_shortest(self, at)
-    prove @start_for(start.move + 1) == at
-    size = reports.size_of(start.move, stretches)
-    prove size == @report_size(at)
-    if size <= limit { return start.move }
-
-    next = @after(start) else fail LimitTooSmall { needed: size }
-    stretches -= reports.stretch_size(start.state_size, @moves_size(start, next))
-    start = next
-    spec at += 1
-  }
-}
-
-fn History.starting_checkpoint(self, since: Int) -> Header {
-  claim never panics
-  claim terminates
-  claim result == @kept[@start_for(since)].header and @index_of(result) == @start_for(since)
+  claim result == @start_for(since)
 
   spec var at = 0
   var start = @oldest
@@ -270,67 +206,106 @@ fn History.starting_checkpoint(self, since: Int) -> Header {
     spec at += 1
   }
 
-  prove at == @start_for(since) and at == @index_of(start)
   start
 }
 
-fn History.put_stretches(self, start: Header, edit out: List<u8>) {
-  spec index = @index_of(start)
-  spec excerpt = @excerpt(index)
-
+// Returns the report that starts at this checkpoint.
+pub fn History.report(self, start: Header) -> List<u8> {
   proved require @is_kept(start)
   claim never panics
   claim terminates
-  claim out == old out + excerpt.stretches_from(0)
+  claim result == @report_from(start)
+  claim result.size < @capacity() * chunks.chunk_size
 
-  // A stretch's two varints take at most 18 bytes, which is 19 fewer than a checkpoint's chunks
-  // have beside its state. The rest of the report fits in what one stretch saves.
-  claim out.size - old out.size <= @capacity() * chunks.chunk_size - 19
-
-  spec var at = index
-  var remaining: Header? = start
-  while remaining is some(checkpoint) {
-    spec left = @kept.size - at
-
-    invariant index <= at <= @kept.size and remaining == @kept.get(at)?.header
-    invariant out + excerpt.stretches_from(at - index) == old out + excerpt.stretches_from(0)
-    invariant out.size - old out.size + (at - index) * 19
-      <= @kept[index..at].sum(kept => kept.chunks()) * chunks.chunk_size
-        + (remaining?.log else @log_end).offset
-        - start.log.offset
-    decreases left
-
-    prove @index_of(checkpoint) == at and excerpt.stretch(at - index) == @stretch(at)
-    @put_stretch(checkpoint, edit out)
-    remaining = @after(checkpoint)
-    spec at += 1
-  }
-
-  // What was exported is no more than all that the pool holds.
-  prove @kept[index..].sum(kept => kept.chunks()) <= @kept.sum(kept => kept.chunks())
-  prove @log_end.offset - start.log.offset <= @pool.chains[0].held() * chunks.chunk_size
+  proof moves.varint_is_short(start.move)
+  proof stretches_fit_the_pool(self, start)
+  reports.write(start.move, (edit out) => @put_stretches(start, edit out))
 }
 
-fn History.put_stretch(self, start: Header, edit out: List<u8>) {
-  spec index = @index_of(start)
+// Returns the first checkpoint, from `earliest` on, whose report fits the limit. It only reads
+// headers, so the play that's left out is never copied.
+pub fn History.start_within(self, limit: Int, earliest: Header) -> Header fails LimitTooSmall {
+  spec shortest = @report_from(@newest)
 
+  proved require @is_kept(earliest)
+  claim never allocates
+  claim never panics
+  claim terminates
+  claim if succeeds { @can_start_at(result, earliest, limit) }
+  claim every other: Header {
+    if @can_start_at(other, earliest, limit) { succeeds and result.move <= other.move }
+  }
+
+  claim fails == (limit < shortest.size)
+  claim if fails LimitTooSmall(refusal) { refusal.needed == shortest.size }
+
+  var start = earliest, stretches = @stretches_size(earliest)
+  loop {
+    invariant @is_kept(start) and earliest.move <= start.move
+    invariant stretches == @stretches_from(start).size
+    invariant every other: Header {
+      if @can_start_at(other, earliest, limit) { start.move <= other.move }
+    }
+
+    decreases @last_move - start.move
+
+    proof first_stretch(self, start)
+    proof stretches_fit_the_pool(self, start)
+    proof the_newest_report_is_shortest(self, start)
+    size = reports.size_of(start.move, stretches)
+    if size <= limit { return start }
+
+    next = @after(start) else fail LimitTooSmall { needed: size }
+    stretches -= reports.stretch_size(start.state_size, @moves_size(start, next))
+    start = next
+  }
+}
+
+fn History.put_stretches(self, start: Header, edit out: List<u8>) {
   proved require @is_kept(start)
   claim never panics
   claim terminates
-  claim out == old out + @stretch(index).bytes()
-  claim out.size - old out.size
-    <= 18 + start.state_size + (@after(start)?.log else @log_end).offset - start.log.offset
+  claim out == old out + @stretches_from(start)
 
-  moves_size = @moves_size(start, @after(start))
-  proof moves.varint_is_short(start.state_size)
-  proof moves.varint_is_short(moves_size)
-  reports.put_stretch(
-    start.state_size,
-    moves_size,
-    edit out,
-    (edit bytes) => @put_state(start, edit bytes),
-    (edit bytes) => @put_moves(start, moves_size, edit bytes),
-  )
+  var checkpoint = start
+  loop {
+    invariant @is_kept(checkpoint)
+    invariant out + @stretches_from(checkpoint) == old out + @stretches_from(start)
+    decreases @last_move - checkpoint.move
+
+    proof first_stretch(self, checkpoint)
+    next = @after(checkpoint)
+    moves_size = @moves_size(checkpoint, next)
+    reports.put_stretch(
+      checkpoint.state_size,
+      moves_size,
+      edit out,
+      (edit bytes) => @put_state(checkpoint, edit bytes),
+      (edit bytes) => @put_moves(checkpoint, moves_size, edit bytes),
+    )
+    checkpoint = next else return
+  }
+}
+
+// The number of bytes that `put_stretches` would append.
+fn History.stretches_size(self, start: Header) -> Int {
+  proved require @is_kept(start)
+  claim never panics
+  claim terminates
+  claim result == @stretches_from(start).size
+
+  proof stretches_fit_the_pool(self, start)
+  var size = 0, checkpoint = start
+  loop {
+    invariant @is_kept(checkpoint) and size >= 0
+    invariant size + @stretches_from(checkpoint).size == @stretches_from(start).size
+    decreases @last_move - checkpoint.move
+
+    proof first_stretch(self, checkpoint)
+    next = @after(checkpoint)
+    size += reports.stretch_size(checkpoint.state_size, @moves_size(checkpoint, next))
+    checkpoint = next else return size
+  }
 }
 
 // The size of the moves between a checkpoint and the one after it, or the end of the log.
@@ -363,33 +338,6 @@ fn History.put_moves(self, checkpoint: Header, size: Size, edit out: List<u8>) {
   proof log_of_stretch(self, checkpoint)
   prove @pool.chain_of(checkpoint.log.chunk) == 0
   @pool.copy_to(checkpoint.log.chunk, checkpoint.log.offset, size, edit out)
-}
-
-// The number of bytes that `put_stretches` would append.
-fn History.stretches_size(self, start: Header) -> Int {
-  spec index = @index_of(start)
-
-  proved require @is_kept(start)
-  claim never panics
-  claim terminates
-  claim result == @size_from(index)
-
-  proof stretches_are_bounded(self, index)
-  spec var at = index
-  var size = 0, checkpoint = start
-  while @after(checkpoint) is some(next) {
-    invariant index <= at < @kept.size and checkpoint == @kept[at].header
-    invariant size >= 0 and size + @size_from(at) == @size_from(index)
-    decreases @last_move - checkpoint.move
-
-    proof size_of_stretch(self, at)
-    size += reports.stretch_size(checkpoint.state_size, @moves_size(checkpoint, next))
-    checkpoint = next
-    spec at += 1
-  }
-
-  proof size_of_stretch(self, at)
-  size + reports.stretch_size(checkpoint.state_size, @moves_size(checkpoint, none))
 }
 
 // Thinning comes first, since it loses no play.
@@ -503,39 +451,54 @@ pub spec fn History.pinned_bytes(self) -> Int {
   @played[@newest.move].state.size + moves.turns_bytes(@played[@newest.move + 1..]).size
 }
 
-// The position of the checkpoint that a report starts at.
-pub spec fn History.start_for(self, since: Int) -> Int {
-  claim 0 <= result < @kept.size
+// The checkpoint that a report since this move starts at.
+pub spec fn History.start_for(self, since: Int) -> Header {
+  claim @is_kept(result)
 
-  @kept.find_last_where(kept => kept.header.move < since) else 0
+  @kept[@kept.find_last_where(kept => kept.header.move < since) else 0].header
 }
 
-internal spec fn History.excerpt(self, start: Int) -> Excerpt {
-  require 0 <= start < @kept.size
-  claim result.is_valid()
+// The moves of the checkpoints from this one on.
+pub spec fn History.kept_moves_from(self, start: Header) -> List<Int> {
+  require @is_kept(start)
 
-  Excerpt { played: @played, starts: @kept_moves()[start..], last_move: @last_move }
+  @kept_moves()[@index_of(start)..]
 }
 
-internal spec fn History.report_bytes(self, since: Int) -> List<u8> {
-  @excerpt(@start_for(since)).bytes()
+// The bytes of the pool that the checkpoints and moves from this checkpoint on take up.
+spec fn History.bytes_from(self, start: Header) -> Int {
+  require @is_kept(start)
+
+  @kept[@index_of(start)..].sum(kept => kept.chunks()) * chunks.chunk_size
+    + @log_end.offset
+    - start.log.offset
 }
 
-// The size of the report that starts at the checkpoint in this position.
-spec fn History.report_size(self, start: Int) -> Int {
-  require 0 <= start < @kept.size
+internal spec fn History.excerpt(self, start: Header) -> Excerpt {
+  require @is_kept(start)
+  claim result.is_valid() and result.starts[0] == start.move
 
-  @excerpt(start).bytes().size
+  Excerpt { played: @played, starts: @kept_moves_from(start), last_move: @last_move }
 }
 
-// The size of the stretches from this position on.
-spec fn History.size_from(self, index: Int) -> Int {
-  require index >= 0
+internal spec fn History.report_from(self, start: Header) -> List<u8> {
+  require @is_kept(start)
 
-  @excerpt(0).stretches_from(index).size
+  @excerpt(start).bytes()
 }
 
-spec fn History.is_kept(self, checkpoint: Header) -> Bool {
+// Whether this is a checkpoint from `earliest` on, whose report fits the limit.
+internal spec fn History.can_start_at(self, start: Header, earliest: Header, limit: Int) -> Bool {
+  @is_kept(start) and earliest.move <= start.move and @report_from(start).size <= limit
+}
+
+spec fn History.stretches_from(self, start: Header) -> List<u8> {
+  require @is_kept(start)
+
+  @excerpt(start).stretches_from(0)
+}
+
+pub spec fn History.is_kept(self, checkpoint: Header) -> Bool {
   any kept in @kept { kept.header == checkpoint }
 }
 
@@ -553,14 +516,6 @@ spec fn History.turns_after(self, checkpoint: Header) -> List<Turn> {
   require @is_kept(checkpoint)
 
   @played[checkpoint.move + 1..(@next_of(checkpoint)?.move else @last_move) + 1]
-}
-
-spec fn History.stretch(self, index: Int) -> Stretch {
-  require 0 <= index < @kept.size
-
-  start = @kept[index].header.move
-  end = @kept.get(index + 1)?.header.move else @last_move
-  Stretch { state: @played[start].state, turns: @played[start + 1..end + 1] }
 }
 
 spec fn History.can_thin(self) -> Bool {
@@ -636,70 +591,62 @@ proof fn log_of_stretch(history: History, checkpoint: Header) {
   prove history.pool.chains[0].bytes[end..] == moves.turns_bytes(history.played[end_move + 1..])
 }
 
-// A stretch's size follows from two checkpoints' headers.
-proof fn size_of_stretch(history: History, at: Int) {
-  require 0 <= at < history.kept.size
+// Beside its state, a checkpoint's chunks have its header and at least one byte more.
+proof fn room_of_stretch(history: History, checkpoint: Header) {
+  require history.is_kept(checkpoint)
 
-  spec start = history.kept[at].header
-  spec end = history.kept.get(at + 1)?.header.log else history.log_end
-  spec moves_size = end.offset - start.log.offset
+  spec later = if history.next_of(checkpoint) is some(next) { history.bytes_from(next) } else { 0 }
+  spec moves_size = moves.turns_bytes(history.turns_after(checkpoint)).size
 
-  claim moves_size >= 0 and (at + 1 == history.kept.size or moves_size >= 6)
-  claim history.size_from(at)
-    == leb128.encoding(start.state_size).size
-      + start.state_size
-      + leb128.encoding(moves_size).size
-      + moves_size
-      + history.size_from(at + 1)
+  claim header_size + checkpoint.state_size + moves_size + later < history.bytes_from(checkpoint)
+  claim history.bytes_from(checkpoint) <= history.capacity() * chunks.chunk_size
 
-  end_move = history.kept.get(at + 1)?.header.move else history.last_move
-  moves.split_turns(history.played, start.move + 1, end_move + 1)
-  prove moves.turns_bytes(history.stretch(at).turns).size == moves_size
+  log_of_stretch(history, checkpoint)
 }
 
-proof fn size_of_report(history: History, at: Int) {
-  require 0 <= at < history.kept.size
-  claim history.report_size(at)
-    == 9 + leb128.encoding(history.kept[at].header.move).size + history.size_from(at)
+// A report's stretches are its first, and then those of the report from the next checkpoint.
+proof fn first_stretch(history: History, start: Header) {
+  require history.is_kept(start)
 
-  stretches_ignore_the_start(history, at, at)
+  spec first = Stretch {
+    state: history.played[start.move].state,
+    turns: history.turns_after(start),
+  }
+
+  spec later = if history.next_of(start) is some(next) { history.stretches_from(next) } else { [] }
+
+  claim history.stretches_from(start) == first.bytes() + later
+
+  if history.next_of(start) is some(next) {
+    reports.later_stretches(history.excerpt(start), history.excerpt(next), 0)
+  }
 }
 
-proof fn stretches_ignore_the_start(history: History, start: Int, at: Int) {
-  require 0 <= start < history.kept.size, start <= at <= history.kept.size
-  decreases history.kept.size - at
-  claim history.excerpt(start).stretches_from(at - start) == history.excerpt(0).stretches_from(at)
+// A stretch's two varints take at most 18 bytes, which is 19 fewer than a checkpoint's chunks have
+// beside its state. So the rest of a report fits in what one stretch saves.
+proof fn stretches_fit_the_pool(history: History, start: Header) {
+  require history.is_kept(start)
+  decreases history.last_move - start.move
+  claim history.stretches_from(start).size + 19
+    <= history.bytes_from(start)
+    <= history.capacity() * chunks.chunk_size
 
-  if at < history.kept.size { stretches_ignore_the_start(history, start, at + 1) }
-}
-
-// So adding up sizes can't overflow.
-proof fn stretches_are_bounded(history: History, at: Int) {
-  require 0 <= at < history.kept.size
-  decreases history.kept.size - at
-  claim history.size_from(at)
-    <= history.kept[at..].sum(kept => kept.chunks()) * chunks.chunk_size
-      + history.log_end.offset
-      - history.kept[at].header.log.offset
-  claim history.size_from(at) <= 1 << 57
-
-  size_of_stretch(history, at)
-  start = history.kept[at].header
+  first_stretch(history, start)
+  room_of_stretch(history, start)
   moves.varint_is_short(start.state_size)
-  if at + 1 < history.kept.size { stretches_are_bounded(history, at + 1) }
-  prove history.kept[at..].sum(kept => kept.chunks()) <= history.kept.sum(kept => kept.chunks())
+  moves.varint_is_short(moves.turns_bytes(history.turns_after(start)).size)
+  if history.next_of(start) is some(next) { stretches_fit_the_pool(history, next) }
 }
 
 // A later start may take up to 8 bytes more to number, but each stretch before it has at least 8.
-proof fn the_newest_report_is_shortest(history: History, at: Int) {
-  require 0 <= at < history.kept.size
-  decreases history.kept.size - at
-  claim history.report_size(history.kept.size - 1) <= history.report_size(at)
+proof fn the_newest_report_is_shortest(history: History, start: Header) {
+  require history.is_kept(start)
+  decreases history.last_move - start.move
+  claim history.report_from(history.newest).size <= history.report_from(start).size
 
-  if at + 1 < history.kept.size {
-    the_newest_report_is_shortest(history, at + 1)
-    size_of_stretch(history, at)
-    size_of_report(history, at + 1)
-    moves.varint_is_short(history.kept[at + 1].header.move)
+  if history.next_of(start) is some(next) {
+    the_newest_report_is_shortest(history, next)
+    first_stretch(history, start)
+    moves.varint_is_short(next.move)
   }
 }

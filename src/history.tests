@@ -20,11 +20,13 @@ fn History.play_stretches(edit self, count: Size) {
   }
 }
 
+fn History.exported(self, since: Int = 0) -> List<u8> { @report(@starting_checkpoint(since)) }
+
 test "nothing is dropped while there's room" {
   var history = History.new(8, 50, "state 0")
   history.play_stretches(3)
   expect history.pool.free == 0
-  expect checkpoints_of(history.report(0)) == [0, 4, 8, 12]
+  expect checkpoints_of(history.exported()) == [0, 4, 8, 12]
 }
 
 test "the oldest stretch goes whole, and leaves a checkpoint and every later move" {
@@ -32,7 +34,7 @@ test "the oldest stretch goes whole, and leaves a checkpoint and every later mov
   history.play_stretches(5)
   history.play(2)
 
-  bytes = history.report(0)
+  bytes = history.exported()
   report = Report.read(bytes)
   expect report.first_move() == 12 and report.last_move() == 22
   expect report.checkpoints.all(checkpoint => checkpoint.state == "state {checkpoint.move}")
@@ -48,23 +50,23 @@ test "an old checkpoint is thinned if the rule allows, and otherwise the oldest 
   var history = History.new(10, percent, "state 0")
   history.play_stretches(4)
   history.play(4)
-  expect checkpoints_of(history.report(0)) == expected
+  expect checkpoints_of(history.exported()) == expected
 }
 
 test "after long play, the checkpoints are closest together at the end" {
   var history = History.new(40, 100, "state 0")
   history.play_stretches(28)
-  expect checkpoints_of(history.report(0)) == [0, 48, 80, 84, 88, 92, 96, 100, 104, 108, 112]
+  expect checkpoints_of(history.exported()) == [0, 48, 80, 84, 88, 92, 96, 100, 104, 108, 112]
 }
 
 test "a report can leave out what comes before a move" {
   var history = History.new(8, 50, "state 0")
   history.play_stretches(3)
-  expect checkpoints_of(history.report(-1)) == [0, 4, 8, 12]
-  expect checkpoints_of(history.report(7)) == [4, 8, 12]
-  expect checkpoints_of(history.report(8)) == [4, 8, 12]
-  expect checkpoints_of(history.report(9)) == [8, 12]
-  expect checkpoints_of(history.report(99)) == [12]
+  expect checkpoints_of(history.exported(since: -1)) == [0, 4, 8, 12]
+  expect checkpoints_of(history.exported(since: 7)) == [4, 8, 12]
+  expect checkpoints_of(history.exported(since: 8)) == [4, 8, 12]
+  expect checkpoints_of(history.exported(since: 9)) == [8, 12]
+  expect checkpoints_of(history.exported(since: 99)) == [12]
 }
 
 test "a restart gives back every chunk" {
@@ -73,5 +75,5 @@ test "a restart gives back every chunk" {
   history.play(each(0, 3, 9))
   history.restart(500, "state 500", proof_only([]))
   expect history.pool.free == 18
-  expect checkpoints_of(history.report(0)) == [500]
+  expect checkpoints_of(history.exported()) == [500]
 }

@@ -1,5 +1,6 @@
 // What the game calls as it's played. It decides when to take a checkpoint, and what to refuse.
 
+import ./checkpoints { Header }
 import ./chunks
 import ./history { History }
 import ./journals { Entry, Journal, TooManyDraws, Writer }
@@ -219,12 +220,13 @@ pub fn Recorder.last_move(self) -> Size { @history.last_move }
 // Returns the history as bytes for `Report.read`, which are always fewer than the budget. For a
 // smaller report, `since` leaves out whatever isn't needed to rerun that move and the later ones.
 pub fn Recorder.report(self, since: Int = 0) -> List<u8> {
+  spec start = @history.start_for(since)
   spec report = Report.read(result)
 
   claim never panics
   claim terminates
   claim result.size < @budget
-  claim result == @history.report_bytes(since)
+  claim result == @history.report_from(start)
 
   // It can be read, and each state, input and draw in it is the one that was played.
   claim report.is_true_to(@played)
@@ -232,8 +234,7 @@ pub fn Recorder.report(self, since: Int = 0) -> List<u8> {
   // It has every move from `since` on that the recorder still has, and each checkpoint among them.
   claim @first_move() <= report.first_move() <= max(since - 1, @first_move())
   claim report.last_move() == @last_move()
-  claim report.checkpoints.map(kept => Int(kept.move))
-    == @history.kept_moves()[@history.start_for(since)..]
+  claim report.checkpoints.map(kept => Int(kept.move)) == @history.kept_moves_from(start)
 
   // So each of those moves can be rerun, if the recorder still has its input.
   claim every move in @first_move() + 1..=@last_move() {
@@ -243,41 +244,42 @@ pub fn Recorder.report(self, since: Int = 0) -> List<u8> {
   // A seek replays less than one interval, or else no more than its share of the move's age.
   claim if are_small(@played, @budget) { seeks_quickly(report, @options()) }
 
-  spec excerpt = @history.excerpt(@history.start_for(since))
+  spec excerpt = @history.excerpt(start)
   prove every read: Report {
     if read.holds(excerpt) and are_small(@played, @budget) { seeks_quickly(read, @options()) }
   } by {
     short_gaps_make_seeks_quick(read, @options())
   }
 
-  @history.report(since)
+  @history.report(@history.starting_checkpoint(since))
 }
 
 // Returns what `report` would, less as few of its oldest stretches as it takes to fit in `limit`
 // bytes. It fails if even the newest checkpoint and the moves since don't fit.
 pub fn Recorder.report_within(self, limit: Int, since: Int = 0) -> List<u8> fails LimitTooSmall {
-  spec shortest = @history.report_bytes(@last_move() + 1)
+  spec earliest = @history.start_for(since)
+  spec longest = @history.report_from(earliest)
+  spec shortest = @history.report_from(@history.newest)
 
   claim never panics
   claim terminates
   claim if succeeds { result.size <= limit }
-  claim if @history.report_bytes(since).size <= limit {
-    succeeds and result == @history.report_bytes(since)
-  }
+  claim if longest.size <= limit { succeeds and result == longest }
 
   // It's an ordinary report, so only the oldest play can be missing from it.
   claim if succeeds {
     report = Report.read(result)
-    result == @history.report_bytes(report.first_move() + 1)
-      and @history.start_for(report.first_move() + 1) >= @history.start_for(since)
-      and report.last_move() == @last_move()
-      and report.is_true_to(@played)
+    report.last_move() == @last_move() and report.is_true_to(@played) and any start: Header {
+      @history.can_start_at(start, earliest, limit)
+        and result == @history.report_from(start)
+        and report.first_move() == start.move
+    }
   }
 
   // No move is left out that a report within the limit could have had.
-  claim every move: Int {
-    if move >= since and @history.report_bytes(move).size <= limit {
-      succeeds and Report.read(result).first_move() <= max(move - 1, @first_move())
+  claim every start: Header {
+    if @history.can_start_at(start, earliest, limit) {
+      succeeds and Report.read(result).first_move() <= start.move
     }
   }
 
@@ -285,8 +287,7 @@ pub fn Recorder.report_within(self, limit: Int, since: Int = 0) -> List<u8> fail
   claim fails == (limit < shortest.size)
   claim if fails LimitTooSmall(refusal) { refusal.needed == shortest.size }
 
-  // A report starts before the move that it's since.
-  @report(since: @history.first_move_within(limit, since) + 1)
+  @history.report(@history.start_within(limit, @history.starting_checkpoint(since)))
 }
 
 // Starts a journal, and returns its start, which holds the whole history in fewer bytes than the
@@ -298,14 +299,15 @@ pub fn Recorder.start_journal(edit self) -> List<u8> fails CannotStart {
   claim succeeds == (old self).can_start_journal()
   claim if fails { identical(self, old self) }
   claim if succeeds {
-    journal_of(self) == Journal { start: @history.excerpt(0), entries: [] }
+    journal_of(self) == Journal { start: @history.excerpt(@history.oldest), entries: [] }
       and result == journal_of(self)?.account().bytes
       and result.size < @budget
   }
 
   if @why_no_start() is some(reason) { fail reason }
 
-  (writer, start) = Writer.start(@history.report(0), @budget, proof_only(@history.excerpt(0)))
+  report = @history.report(@history.oldest)
+  (writer, start) = Writer.start(report, @budget, proof_only(@history.excerpt(@history.oldest)))
   @journal = writer
   @has_started_journal = true
   start

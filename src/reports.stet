@@ -386,3 +386,13 @@ spec fn are_in_order(checkpoints: [Checkpoint]) -> Bool {
     every earlier in 0..later { checkpoints[earlier].move < checkpoints[later].move }
   }
 }
+
+// An excerpt that starts one checkpoint later has the same stretches, but for the first.
+internal proof fn later_stretches(whole: Excerpt, later: Excerpt, index: Int) {
+  require whole.is_valid(), later.is_valid(), 0 <= index <= later.starts.size
+  require later == Excerpt { ..whole, starts: whole.starts[1..] }
+  decreases later.starts.size - index
+  claim later.stretches_from(index) == whole.stretches_from(index + 1)
+
+  if index < later.starts.size { later_stretches(whole, later, index + 1) }
+}
