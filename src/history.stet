@@ -7,11 +7,12 @@
 // The log is a single chain, which grows at its end and is only ever cut at a checkpoint. Each
 // checkpoint is a chain of its own (checkpoints.stet), whose last link leads to the next
 // checkpoint. So there's no index outside the pool to run out or to grow.
+//
+// A checkpoint and the moves up to the next one are a *stretch*.
 
 import ./checkpoints { Header, header_size }
 import ./chunks { Chain, Place, Pool }
 import ./moves { NewMove, Turn }
-import ./reports { Excerpt, LimitTooSmall, Stretch }
 import ./thinning { ReplayPercent }
 
 // A checkpoint that's still kept, and its position among the pool's chains. The log's is 0.
@@ -120,6 +121,8 @@ pub fn History.pinned_with(self, move_size: Size) -> Size {
   checkpoints.chunks_for(@newest.state_size) + log_chunks
 }
 
+// ## Adding play
+
 pub fn History.add_move(edit self, move: NewMove, turn: ProofOnly<Turn>) {
   spec needed = (old @log_end.offset % chunks.chunk_size + turn.bytes().size) / chunks.chunk_size
 
@@ -189,6 +192,8 @@ pub fn History.add_checkpoint(edit self, state: [u8]) {
   @kept = proof_only(@kept + [Kept { header: added, chain: @pool.chains.size - 1 }])
 }
 
+// ## Reading it back
+
 // Returns the checkpoint that a report since this move starts at: the latest before it, or else the
 // oldest. One at `since` won't do, since it has the state after that move and not its input.
 pub fn History.starting_checkpoint(self, since: Int) -> Header {
@@ -209,107 +214,25 @@ pub fn History.starting_checkpoint(self, since: Int) -> Header {
   start
 }
 
-// Returns the report that starts at this checkpoint.
-pub fn History.report(self, start: Header) -> List<u8> {
-  proved require @is_kept(start)
+// Returns the next checkpoint, or none after the newest.
+pub fn History.after(self, checkpoint: Header) -> Header? {
+  proved require @is_kept(checkpoint)
   claim never panics
-  claim terminates
-  claim result == @report_from(start)
-  claim result.size < @capacity() * chunks.chunk_size
-
-  proof moves.varint_is_short(start.move)
-  proof stretches_fit_the_pool(self, start)
-  reports.write(start.move, (edit out) => @put_stretches(start, edit out))
-}
-
-// Returns the first checkpoint, from `earliest` on, whose report fits the limit. It only reads
-// headers, so the play that's left out is never copied.
-pub fn History.start_within(self, limit: Int, earliest: Header) -> Header fails LimitTooSmall {
-  spec shortest = @report_from(@newest)
-
-  proved require @is_kept(earliest)
-  claim never allocates
-  claim never panics
-  claim terminates
-  claim if succeeds { @can_start_at(result, earliest, limit) }
-  claim every other: Header {
-    if @can_start_at(other, earliest, limit) { succeeds and result.move <= other.move }
+  claim every at, kept in @kept {
+    if kept.header == checkpoint { result == @kept.get(at + 1)?.header }
   }
 
-  claim fails == (limit < shortest.size)
-  claim if fails LimitTooSmall(refusal) { refusal.needed == shortest.size }
+  if checkpoint.first == @newest.first { return none }
 
-  var start = earliest, stretches = @stretches_size(earliest)
-  loop {
-    invariant @is_kept(start) and earliest.move <= start.move
-    invariant stretches == @stretches_from(start).size
-    invariant every other: Header {
-      if @can_start_at(other, earliest, limit) { start.move <= other.move }
-    }
-
-    decreases @last_move - start.move
-
-    proof first_stretch(self, start)
-    proof stretches_fit_the_pool(self, start)
-    proof the_newest_report_is_shortest(self, start)
-    size = reports.size_of(start.move, stretches)
-    if size <= limit { return start }
-
-    next = @after(start) else fail LimitTooSmall { needed: size }
-    stretches -= reports.stretch_size(start.state_size, @moves_size(start, next))
-    start = next
-  }
-}
-
-fn History.put_stretches(self, start: Header, edit out: List<u8>) {
-  proved require @is_kept(start)
-  claim never panics
-  claim terminates
-  claim out == old out + @stretches_from(start)
-
-  var checkpoint = start
-  loop {
-    invariant @is_kept(checkpoint)
-    invariant out + @stretches_from(checkpoint) == old out + @stretches_from(start)
-    decreases @last_move - checkpoint.move
-
-    proof first_stretch(self, checkpoint)
-    next = @after(checkpoint)
-    moves_size = @moves_size(checkpoint, next)
-    reports.put_stretch(
-      checkpoint.state_size,
-      moves_size,
-      edit out,
-      (edit bytes) => @put_state(checkpoint, edit bytes),
-      (edit bytes) => @put_moves(checkpoint, moves_size, edit bytes),
-    )
-    checkpoint = next else return
-  }
-}
-
-// The number of bytes that `put_stretches` would append.
-fn History.stretches_size(self, start: Header) -> Int {
-  proved require @is_kept(start)
-  claim never panics
-  claim terminates
-  claim result == @stretches_from(start).size
-
-  proof stretches_fit_the_pool(self, start)
-  var size = 0, checkpoint = start
-  loop {
-    invariant @is_kept(checkpoint) and size >= 0
-    invariant size + @stretches_from(checkpoint).size == @stretches_from(start).size
-    decreases @last_move - checkpoint.move
-
-    proof first_stretch(self, checkpoint)
-    next = @after(checkpoint)
-    size += reports.stretch_size(checkpoint.state_size, @moves_size(checkpoint, next))
-    checkpoint = next else return size
-  }
+  spec at = @index_of(checkpoint)
+  prove at + 1 < @kept.size and @pool.after(checkpoint.last) == @kept[at + 1].header.first
+  prove @pool.chain_of(@kept[at + 1].header.first) == @kept[at + 1].chain
+  prove @kept[at + 1].header.is_encoded_as(@pool.chains[@kept[at + 1].chain].bytes[..header_size])
+  checkpoints.read_header(@pool, @pool.after(checkpoint.last))
 }
 
 // The size of the moves between a checkpoint and the one after it, or the end of the log.
-fn History.moves_size(self, checkpoint: Header, next: Header?) -> Size {
+pub fn History.moves_size(self, checkpoint: Header, next: Header?) -> Size {
   proved require @is_kept(checkpoint) and next == @next_of(checkpoint)
   claim never panics
   claim result == moves.turns_bytes(@turns_after(checkpoint)).size
@@ -318,7 +241,7 @@ fn History.moves_size(self, checkpoint: Header, next: Header?) -> Size {
   (next?.log else @log_end).offset - checkpoint.log.offset
 }
 
-fn History.put_state(self, checkpoint: Header, edit out: List<u8>) {
+pub fn History.put_state(self, checkpoint: Header, edit out: List<u8>) {
   proved require @is_kept(checkpoint)
   claim never panics
   claim terminates
@@ -329,7 +252,7 @@ fn History.put_state(self, checkpoint: Header, edit out: List<u8>) {
 }
 
 // Appends the moves up to the next checkpoint. `size` is their `moves_size`.
-fn History.put_moves(self, checkpoint: Header, size: Size, edit out: List<u8>) {
+pub fn History.put_moves(self, checkpoint: Header, size: Size, edit out: List<u8>) {
   proved require @is_kept(checkpoint) and size == moves.turns_bytes(@turns_after(checkpoint)).size
   claim never panics
   claim terminates
@@ -339,6 +262,8 @@ fn History.put_moves(self, checkpoint: Header, size: Size, edit out: List<u8>) {
   prove @pool.chain_of(checkpoint.log.chunk) == 0
   @pool.copy_to(checkpoint.log.chunk, checkpoint.log.offset, size, edit out)
 }
+
+// ## Making room
 
 // Thinning comes first, since it loses no play.
 fn History.make_room(edit self, needed: Size) {
@@ -419,22 +344,6 @@ fn History.drop_oldest_stretch(edit self) {
   @kept = proof_only(@kept[1..])
 }
 
-fn History.after(self, checkpoint: Header) -> Header? {
-  proved require @is_kept(checkpoint)
-  claim never panics
-  claim every at, kept in @kept {
-    if kept.header == checkpoint { result == @kept.get(at + 1)?.header }
-  }
-
-  if checkpoint.first == @newest.first { return none }
-
-  spec at = @index_of(checkpoint)
-  prove at + 1 < @kept.size and @pool.after(checkpoint.last) == @kept[at + 1].header.first
-  prove @pool.chain_of(@kept[at + 1].header.first) == @kept[at + 1].chain
-  prove @kept[at + 1].header.is_encoded_as(@pool.chains[@kept[at + 1].chain].bytes[..header_size])
-  checkpoints.read_header(@pool, @pool.after(checkpoint.last))
-}
-
 // ## What the claims say
 
 // The moves whose checkpoints are kept.
@@ -466,36 +375,12 @@ pub spec fn History.kept_moves_from(self, start: Header) -> List<Int> {
 }
 
 // The bytes of the pool that the checkpoints and moves from this checkpoint on take up.
-spec fn History.bytes_from(self, start: Header) -> Int {
+pub spec fn History.bytes_from(self, start: Header) -> Int {
   require @is_kept(start)
 
   @kept[@index_of(start)..].sum(kept => kept.chunks()) * chunks.chunk_size
     + @log_end.offset
     - start.log.offset
-}
-
-internal spec fn History.excerpt(self, start: Header) -> Excerpt {
-  require @is_kept(start)
-  claim result.is_valid() and result.starts[0] == start.move
-
-  Excerpt { played: @played, starts: @kept_moves_from(start), last_move: @last_move }
-}
-
-internal spec fn History.report_from(self, start: Header) -> List<u8> {
-  require @is_kept(start)
-
-  @excerpt(start).bytes()
-}
-
-// Whether this is a checkpoint from `earliest` on, whose report fits the limit.
-internal spec fn History.can_start_at(self, start: Header, earliest: Header, limit: Int) -> Bool {
-  @is_kept(start) and earliest.move <= start.move and @report_from(start).size <= limit
-}
-
-spec fn History.stretches_from(self, start: Header) -> List<u8> {
-  require @is_kept(start)
-
-  @excerpt(start).stretches_from(0)
 }
 
 pub spec fn History.is_kept(self, checkpoint: Header) -> Bool {
@@ -507,12 +392,12 @@ spec fn History.index_of(self, checkpoint: Header) -> Int {
 }
 
 // The checkpoint after this one.
-spec fn History.next_of(self, checkpoint: Header) -> Header? {
+pub spec fn History.next_of(self, checkpoint: Header) -> Header? {
   @kept.get(@index_of(checkpoint) + 1)?.header
 }
 
 // The moves from this checkpoint up to the next, or to the last move.
-spec fn History.turns_after(self, checkpoint: Header) -> List<Turn> {
+pub spec fn History.turns_after(self, checkpoint: Header) -> List<Turn> {
   require @is_kept(checkpoint)
 
   @played[checkpoint.move + 1..(@next_of(checkpoint)?.move else @last_move) + 1]
@@ -592,7 +477,7 @@ proof fn log_of_stretch(history: History, checkpoint: Header) {
 }
 
 // Beside its state, a checkpoint's chunks have its header and at least one byte more.
-proof fn room_of_stretch(history: History, checkpoint: Header) {
+pub proof fn room_of_stretch(history: History, checkpoint: Header) {
   require history.is_kept(checkpoint)
 
   spec later = if history.next_of(checkpoint) is some(next) { history.bytes_from(next) } else { 0 }
@@ -602,51 +487,4 @@ proof fn room_of_stretch(history: History, checkpoint: Header) {
   claim history.bytes_from(checkpoint) <= history.capacity() * chunks.chunk_size
 
   log_of_stretch(history, checkpoint)
-}
-
-// A report's stretches are its first, and then those of the report from the next checkpoint.
-proof fn first_stretch(history: History, start: Header) {
-  require history.is_kept(start)
-
-  spec first = Stretch {
-    state: history.played[start.move].state,
-    turns: history.turns_after(start),
-  }
-
-  spec later = if history.next_of(start) is some(next) { history.stretches_from(next) } else { [] }
-
-  claim history.stretches_from(start) == first.bytes() + later
-
-  if history.next_of(start) is some(next) {
-    reports.later_stretches(history.excerpt(start), history.excerpt(next), 0)
-  }
-}
-
-// A stretch's two varints take at most 18 bytes, which is 19 fewer than a checkpoint's chunks have
-// beside its state. So the rest of a report fits in what one stretch saves.
-proof fn stretches_fit_the_pool(history: History, start: Header) {
-  require history.is_kept(start)
-  decreases history.last_move - start.move
-  claim history.stretches_from(start).size + 19
-    <= history.bytes_from(start)
-    <= history.capacity() * chunks.chunk_size
-
-  first_stretch(history, start)
-  room_of_stretch(history, start)
-  moves.varint_is_short(start.state_size)
-  moves.varint_is_short(moves.turns_bytes(history.turns_after(start)).size)
-  if history.next_of(start) is some(next) { stretches_fit_the_pool(history, next) }
-}
-
-// A later start may take up to 8 bytes more to number, but each stretch before it has at least 8.
-proof fn the_newest_report_is_shortest(history: History, start: Header) {
-  require history.is_kept(start)
-  decreases history.last_move - start.move
-  claim history.report_from(history.newest).size <= history.report_from(start).size
-
-  if history.next_of(start) is some(next) {
-    the_newest_report_is_shortest(history, next)
-    first_stretch(history, start)
-    moves.varint_is_short(next.move)
-  }
 }

@@ -1,3 +1,4 @@
+import ./exporting
 import ./reports { Report }
 import /tests/helpers { checkpoints_of }
 
@@ -20,7 +21,9 @@ fn History.play_stretches(edit self, count: Size) {
   }
 }
 
-fn History.exported(self, since: Int = 0) -> List<u8> { @report(@starting_checkpoint(since)) }
+fn History.exported(self, since: Int = 0) -> List<u8> {
+  exporting.report(self, @starting_checkpoint(since))
+}
 
 test "nothing is dropped while there's room" {
   var history = History.new(8, 50, "state 0")

@@ -2,6 +2,7 @@
 
 import ./checkpoints { Header }
 import ./chunks
+import ./exporting
 import ./history { History }
 import ./journals { Entry, Journal, TooManyDraws, Writer }
 import ./moves { NewMove, Turn }
@@ -226,7 +227,7 @@ pub fn Recorder.report(self, since: Int = 0) -> List<u8> {
   claim never panics
   claim terminates
   claim result.size < @budget
-  claim result == @history.report_from(start)
+  claim result == exporting.report_from(@history, start)
 
   // It can be read, and each state, input and draw in it is the one that was played.
   claim report.is_true_to(@played)
@@ -244,22 +245,22 @@ pub fn Recorder.report(self, since: Int = 0) -> List<u8> {
   // A seek replays less than one interval, or else no more than its share of the move's age.
   claim if are_small(@played, @budget) { seeks_quickly(report, @options()) }
 
-  spec excerpt = @history.excerpt(start)
+  spec excerpt = exporting.excerpt(@history, start)
   prove every read: Report {
     if read.holds(excerpt) and are_small(@played, @budget) { seeks_quickly(read, @options()) }
   } by {
     short_gaps_make_seeks_quick(read, @options())
   }
 
-  @history.report(@history.starting_checkpoint(since))
+  exporting.report(@history, @history.starting_checkpoint(since))
 }
 
 // Returns what `report` would, less as few of its oldest stretches as it takes to fit in `limit`
 // bytes. It fails if even the newest checkpoint and the moves since don't fit.
 pub fn Recorder.report_within(self, limit: Int, since: Int = 0) -> List<u8> fails LimitTooSmall {
   spec earliest = @history.start_for(since)
-  spec longest = @history.report_from(earliest)
-  spec shortest = @history.report_from(@history.newest)
+  spec longest = exporting.report_from(@history, earliest)
+  spec shortest = exporting.report_from(@history, @history.newest)
 
   claim never panics
   claim terminates
@@ -270,15 +271,15 @@ pub fn Recorder.report_within(self, limit: Int, since: Int = 0) -> List<u8> fail
   claim if succeeds {
     report = Report.read(result)
     report.last_move() == @last_move() and report.is_true_to(@played) and any start: Header {
-      @history.can_start_at(start, earliest, limit)
-        and result == @history.report_from(start)
+      exporting.can_start_at(@history, start, earliest, limit)
+        and result == exporting.report_from(@history, start)
         and report.first_move() == start.move
     }
   }
 
   // No move is left out that a report within the limit could have had.
   claim every start: Header {
-    if @history.can_start_at(start, earliest, limit) {
+    if exporting.can_start_at(@history, start, earliest, limit) {
       succeeds and Report.read(result).first_move() <= start.move
     }
   }
@@ -287,7 +288,8 @@ pub fn Recorder.report_within(self, limit: Int, since: Int = 0) -> List<u8> fail
   claim fails == (limit < shortest.size)
   claim if fails LimitTooSmall(refusal) { refusal.needed == shortest.size }
 
-  @history.report(@history.start_within(limit, @history.starting_checkpoint(since)))
+  start = exporting.start_within(@history, limit, @history.starting_checkpoint(since))
+  exporting.report(@history, start)
 }
 
 // Starts a journal, and returns its start, which holds the whole history in fewer bytes than the
@@ -299,15 +301,16 @@ pub fn Recorder.start_journal(edit self) -> List<u8> fails CannotStart {
   claim succeeds == (old self).can_start_journal()
   claim if fails { identical(self, old self) }
   claim if succeeds {
-    journal_of(self) == Journal { start: @history.excerpt(@history.oldest), entries: [] }
+    journal_of(self) == Journal { start: exporting.excerpt(@history, @history.oldest), entries: [] }
       and result == journal_of(self)?.account().bytes
       and result.size < @budget
   }
 
   if @why_no_start() is some(reason) { fail reason }
 
-  report = @history.report(@history.oldest)
-  (writer, start) = Writer.start(report, @budget, proof_only(@history.excerpt(@history.oldest)))
+  spec excerpt = exporting.excerpt(@history, @history.oldest)
+  report = exporting.report(@history, @history.oldest)
+  (writer, start) = Writer.start(report, @budget, proof_only(excerpt))
   @journal = writer
   @has_started_journal = true
   start
