@@ -48,11 +48,11 @@ TooManyDraws is Shown {
 
 // What a recorder has to remember of its journal, to add to it.
 pub type Writer {
+  pub readonly budget: Size,
   checksum: u32,
-  pub readonly is_move_unfinished: Bool = false,
 
-  // The draws since the latest announcement.
-  pub readonly draw_count: Size = 0,
+  // How many more draws the unfinished move may announce. It's none if no move is unfinished.
+  draws_left: Size? = none,
 
   // How far the entries are from totaling the budget. It's 0 once they do.
   pub readonly budget_left: Size,
@@ -68,7 +68,8 @@ pub fn Writer.start(
   claim result.1 == start_bytes(old report) and result.1.size <= old report.size + 18
   claim result.0.written == Journal { start: excerpt, entries: [] }
   claim result.0.checksum == crc.crc32c_of(0, old report)
-  claim result.0.budget_left == budget and not result.0.is_move_unfinished
+  claim result.0.budget == budget and result.0.budget_left == budget
+  claim result.0.draws_left is none
 
   var header = copy magic.bytes
   header.push(version)
@@ -79,8 +80,10 @@ pub fn Writer.start(
   report.replace_range(0, 0, header)
   report.put_le32(checksum)
   spec written = Journal { start: excerpt, entries: [] }
-  (Writer { checksum, budget_left: budget, written: proof_only(written) }, report)
+  (Writer { budget, checksum, budget_left: budget, written: proof_only(written) }, report)
 }
+
+pub fn Writer.is_move_unfinished(self) -> Bool { @draws_left is not none }
 
 pub fn Writer.record(
   edit self,
@@ -104,7 +107,7 @@ pub fn Writer.record(
     fields.extend(checkpoint)
   })
 
-  @is_move_unfinished = false
+  @draws_left = none
   @written = proof_only(@written.plus(:recorded(Turn { input, draws, state }, is_checkpoint)))
 }
 
@@ -112,38 +115,36 @@ pub fn Writer.announce(edit self, input: [u8], edit out: List<u8>) {
   claim @has_added(old self, old out, out, :announced(input))
 
   @put_entry(announce_kind, input.size, edit out, (edit fields) => fields.extend(input))
-  @is_move_unfinished = true
-  @draw_count = 0
+
+  // A draw takes at least a byte, so the recorder could never keep a move with more.
+  @draws_left = @budget
   @written = proof_only(@written.plus(:announced(input)))
 }
 
-pub fn Writer.draw(edit self, draw: u64, budget: Size, edit out: List<u8>)
-    fails NoUnfinishedMove | TooManyDraws {
-  claim (fails NoUnfinishedMove) == (not old @is_move_unfinished)
-  claim (fails TooManyDraws) == (old @is_move_unfinished and old @draw_count >= budget)
+pub fn Writer.draw(edit self, draw: u64, edit out: List<u8>) fails NoUnfinishedMove | TooManyDraws {
+  claim (fails NoUnfinishedMove) == (old @draws_left is none)
+  claim (fails TooManyDraws) == (old @draws_left == 0)
   claim if succeeds { @has_added(old self, old out, out, :drew(draw)) }
   claim if fails { identical(self, old self) and out == old out }
 
-  if not @is_move_unfinished { fail NoUnfinishedMove {} }
-
-  // A draw takes at least a byte, so the recorder could never keep a move with more.
-  if @draw_count >= budget { fail TooManyDraws {} }
+  left = @draws_left else fail NoUnfinishedMove {}
+  if left == 0 { fail TooManyDraws {} }
 
   size = moves.varint_size(draw)
   @put_entry(draw_kind, size, edit out, (edit fields) => leb128.put(edit fields, draw))
-  @draw_count += 1
+  @draws_left = left - 1
   @written = proof_only(@written.plus(:drew(draw)))
 }
 
 pub fn Writer.cancel(edit self, edit out: List<u8>) fails NoUnfinishedMove {
-  claim succeeds == old @is_move_unfinished
+  claim succeeds == (old self).is_move_unfinished()
   claim if succeeds { @has_added(old self, old out, out, :canceled) }
   claim if fails { identical(self, old self) and out == old out }
 
-  if not @is_move_unfinished { fail NoUnfinishedMove {} }
+  if not @is_move_unfinished() { fail NoUnfinishedMove {} }
 
   @put_entry(cancel_kind, 0, edit out, (edit _) => {})
-  @is_move_unfinished = false
+  @draws_left = none
   @written = proof_only(@written.plus(:canceled))
 }
 
@@ -436,23 +437,29 @@ pub spec fn Entry.contents(self) -> List<u8> {
 }
 
 // Whether what it remembers is true of the journal that it has written.
-pub spec fn Writer.is_in_step(self, budget: Int) -> Bool {
+pub spec fn Writer.remembers_truly(self) -> Bool {
   account = @written.account()
   account.is_valid
     and @checksum == account.checksum
-    and @is_move_unfinished == (account.unfinished is not none)
-    and (if account.unfinished is some(move) { @draw_count == move.draws.size })
-    and @budget_left == max(budget - @written.entries_size(), 0)
+    and @budget_left == max(@budget - @written.entries_size(), 0)
+    and if account.unfinished is some(move) {
+      @draws_left is some(left) and move.draws.size + left == @budget
+    } else {
+      @draws_left is none
+    }
 }
 
 pub spec fn Writer.has_added(self, before: Writer, was: [u8], now: [u8], entry: Entry) -> Bool {
   now == was + frame(before.checksum, entry.contents())
     and @written == before.written.plus(entry)
     and @checksum == crc.crc32c_of(before.checksum, entry.contents())
-    and @is_move_unfinished == (entry is :announced(_) | :drew(_))
-    and (if entry is :announced(_) { @draw_count == 0 })
-    and (if entry is :drew(_) { @draw_count == before.draw_count + 1 })
+    and @budget == before.budget
     and @budget_left == max(before.budget_left - (now.size - was.size), 0)
+    and match entry {
+      :announced(_) => @draws_left == @budget
+      :drew(_) => before.draws_left is some(left) and @draws_left == left - 1
+      :recorded(_, _) | :canceled => @draws_left is none
+    }
 }
 
 pub spec fn has_a_start(bytes: [u8]) -> Bool {

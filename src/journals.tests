@@ -19,7 +19,7 @@ test "a journal, worked by hand" {
   unused: ProofOnly<Excerpt> = proof_only(Excerpt { played: [], starts: [], last_move: 0 })
   var (writer, bytes) = Writer.start(report_at(7), 4096, unused)
   writer.announce("x", edit bytes)
-  writer.draw(300, 4096, edit bytes)
+  writer.draw(300, edit bytes)
   writer.cancel(edit bytes)
   writer.record("x", [], "abc", is_checkpoint: false, out: edit bytes)
   writer.record("x", [], "abc", is_checkpoint: true, out: edit bytes)

@@ -45,6 +45,16 @@ NoJournal is Shown {
   fn text(self) -> Text { "the recorder has no journal: one has to be started" }
 }
 
+// A journal is open from its start until a move is recorded without an entry.
+type JournalState = never_started | open(Writer) | ended
+
+// Ends the journal if it's open, and returns its writer.
+fn JournalState.end(edit self) -> Writer? {
+  :open(writer) = self else return none
+  self = :ended
+  writer
+}
+
 pub type Recorder {
   history: History,
   pub readonly budget: Budget,
@@ -54,10 +64,7 @@ pub type Recorder {
   // The size of the largest state or encoded move that it has been given, even if that wasn't kept.
   largest_size: Size,
 
-  journal: Writer? = none,
-
-  // If this is true and there's no journal, a plain `record` has ended it.
-  has_started_journal: Bool = false,
+  journal: JournalState = :never_started,
 
   // Every move that `record` was given, even if it was refused, after one for the starting state.
   pub readonly played: ProofOnly<List<Turn>>,
@@ -82,17 +89,20 @@ pub type Recorder {
       and @moves_played - @history.newest_checkpoint() < @checkpoint_every
   }
 
-  // A journal has every move that was played, up to the latest.
-  claim if @journal is some(writer) {
-    writer.is_in_step(@budget) and writer.written.account().excerpt.played == @played
+  // An open journal has every move that was played, up to the latest.
+  claim if @journal is :open(writer) {
+    writer.remembers_truly()
+      and writer.budget == @budget
+      and writer.written.account().excerpt.played == @played
   }
 
   // Only a start says that the game keeps a journal, and no other call forgets that.
-  claim @journal is none or @has_started_journal
-  claim every pub method except [start_journal] { @has_started_journal == old @has_started_journal }
+  claim every pub method except [start_journal] {
+    (@journal is :never_started) == (old @journal is :never_started)
+  }
 
   // However long a move goes on, it can't fill the disk with its draws.
-  claim if @journal is some(writer) and writer.written.account().unfinished is some(move) {
+  claim if @journal is :open(writer) and writer.written.account().unfinished is some(move) {
     move.draws.size <= @budget
   }
 
@@ -108,7 +118,7 @@ pub fn Recorder.new(budget: Budget, state: [u8], options: Options = Options {}) 
     result.played == [Turn { input: [], draws: [], state }]
       and result.budget == budget
       and result.options() == options
-      and not result.has_started_journal
+      and result.journal is :never_started
   }
 
   claim if are_small([Turn { input: [], draws: [], state }], budget) { succeeds }
@@ -192,7 +202,7 @@ pub fn Recorder.record(edit self, input: [u8], draws: [u64], state: [u8]) fails 
   @moves_played = Size.of(@moves_played + 1) else counters_are_full()
   @largest_size = max(@largest_size, max(size, state.size))
   @played = proof_only(@played + [Turn { input, draws, state }])
-  @journal = none
+  _ = @journal.end()
   if has_missed_a_move {
     check_room(history.chunks_to_start(state.size), @history.capacity(), @largest_size)
     @history.restart(@moves_played, state, @played)
@@ -311,8 +321,7 @@ pub fn Recorder.start_journal(edit self) -> List<u8> fails CannotStart {
   spec excerpt = exporting.excerpt(@history, @history.oldest)
   report = exporting.report(@history, @history.oldest)
   (writer, start) = Writer.start(report, @budget, proof_only(excerpt))
-  @journal = writer
-  @has_started_journal = true
+  @journal = :open(writer)
   start
 }
 
@@ -321,10 +330,15 @@ pub fn Recorder.start_journal(edit self) -> List<u8> fails CannotStart {
 pub fn Recorder.is_fresh_journal_due(self) -> Bool {
   claim result
     == (@can_start_journal()
-      and @has_started_journal
+      and @journal is not :never_started
       and if journal_of(self) is some(journal) { journal.entries_size() >= @budget } else { true })
 
-  is_wanted = if @journal is some(writer) { writer.budget_left == 0 } else { @has_started_journal }
+  is_wanted = match @journal {
+    :never_started => false
+    :open(writer) => writer.budget_left == 0
+    :ended => true
+  }
+
   is_wanted and @why_no_start() is none
 }
 
@@ -338,7 +352,7 @@ pub fn Recorder.announce(edit self, input: [u8], edit out: List<u8>) fails NoJou
   claim if succeeds { @has_journaled(old self, old out, out, :announced(input)) }
   claim if fails { identical(self, old self) and out == old out }
 
-  edit writer = @journal else fail NoJournal {}
+  :open(writer) = edit @journal else fail NoJournal {}
   writer.announce(input, edit out)
 }
 
@@ -356,8 +370,8 @@ pub fn Recorder.announce_draw(edit self, draw: u64, edit out: List<u8>)
   claim if succeeds { @has_journaled(old self, old out, out, :drew(draw)) }
   claim if fails { identical(self, old self) and out == old out }
 
-  edit writer = @journal else fail NoUnfinishedMove {}
-  writer.draw(draw, @budget, edit out)
+  :open(writer) = edit @journal else fail NoUnfinishedMove {}
+  writer.draw(draw, edit out)
 }
 
 // Appends the entry that takes back the unfinished move.
@@ -369,7 +383,7 @@ pub fn Recorder.cancel(edit self, edit out: List<u8>) fails NoUnfinishedMove {
   claim if succeeds { @has_journaled(old self, old out, out, :canceled) }
   claim if fails { identical(self, old self) and out == old out }
 
-  edit writer = @journal else fail NoUnfinishedMove {}
+  :open(writer) = edit @journal else fail NoUnfinishedMove {}
   writer.cancel(edit out)
 }
 
@@ -400,7 +414,10 @@ pub fn Recorder.record_with_entry(
     @has_journaled(old self, old out, out, :recorded(Turn { input, draws, state }, is_checkpoint))
   }
 
-  var writer = @journal.take() else {
+  // An open journal has to have every move, but this one's entry can't be written until `record`
+  // has decided on a checkpoint. So the journal is ended for that call, as it is for any plain
+  // `record`, and opened again once it has the entry.
+  var writer = @journal.end() else {
     @record(input, draws, state)
     fail NoJournal {}
   }
@@ -410,12 +427,12 @@ pub fn Recorder.record_with_entry(
 
   is_checkpoint = @history.newest_checkpoint() == @moves_played
   writer.record(input, draws, state, is_checkpoint, edit out)
-  @journal = writer
+  @journal = :open(writer)
   if refusal is some(no_room) { fail no_room }
 }
 
 fn Recorder.why_no_start(self) -> CannotStart? {
-  if @journal is some(writer) and writer.is_move_unfinished { return :move_is_unfinished }
+  if @journal is :open(writer) and writer.is_move_unfinished() { return :move_is_unfinished }
   if @last_move() < @moves_played { :move_was_refused } else { none }
 }
 
@@ -443,9 +460,9 @@ pub spec fn Recorder.options(self) -> Options {
   Options { checkpoint_every: @checkpoint_every, replay_percent: @history.replay_percent }
 }
 
-// All that the current journal has been given, if there is one.
+// All that the journal has been given, if it's open.
 pub spec fn journal_of(recorder: Recorder) -> Journal? {
-  if recorder.journal is some(writer) { writer.written } else { none }
+  if recorder.journal is :open(writer) { writer.written } else { none }
 }
 
 spec fn Recorder.has_unfinished_move(self) -> Bool {
@@ -464,9 +481,7 @@ spec fn Recorder.has_journaled(self, before: Recorder, was: [u8], now: [u8], ent
     and journal.plus(entry).account().bytes == journal.account().bytes + now[was.size..]
 }
 
-spec fn Recorder.without_journal(self) -> Recorder {
-  Recorder { ..self, journal: none, has_started_journal: false }
-}
+spec fn Recorder.without_journal(self) -> Recorder { Recorder { ..self, journal: :never_started } }
 
 // The recorder as `record` would leave it, and any refusal.
 spec fn Recorder.after_recording(
