@@ -375,8 +375,8 @@ These are only proved with sample games in this package, though your game runs t
   gets a move's input and draws unchanged.
 
 The proofs of replaying assume that the game's `save`, `load` and `replay` return, and that `save`
-depends on nothing but the game. Most of them also trust `Replayer.load` and `Replayer.replay` to
-note each call of the game truly, so read those two as part of the claims.
+depends on nothing but the game. Most of them also trust `Replayer.call_load` and
+`Replayer.call_replay` to note each call of the game truly, so read those two as part of the claims.
 
 A program that imports the package proves the recorder's inner claims again. The first time, that
 has taken up to a minute.

@@ -24,7 +24,7 @@ pub fn seek_gives_the_exact_state<G: Game>(
   var replayer = Replayer.new(Report.read(bytes), game)
   for other in earlier_seeks {
     // Even a seek that fails leaves nothing wrong for a later one to build on.
-    invariant replayer.is_in_step()
+    invariant replayer.is_true_to_position()
 
     replayer.seek(other) catch _ {}
   }

@@ -102,18 +102,27 @@ pub type Replayer<G: Game> {
   saved: List<u8>,
 
   // All that the game has been asked to do, and what it did.
-  loads: ProofOnly<List<Load>>,
-  steps: ProofOnly<List<Step>>,
+  loads: ProofOnly<List<LoadCall>>,
+  replays: ProofOnly<List<ReplayCall>>,
 }
   claim every pub method {
-    if (old self).is_in_step() { @is_in_step() }
+    if (old self).is_true_to_position() { @is_true_to_position() }
   }
 
 // The game may be in any state, since the first seek loads a checkpoint into it.
 pub fn Replayer.new(take report: Report, take game: G) -> Replayer<G> {
-  claim identical(result.report, report) and result.position is none and result.is_in_step()
+  claim identical(result.report, report)
+    and result.position is none
+    and result.is_true_to_position()
 
-  Replayer { report, game, position: none, saved: [], loads: proof_only([]), steps: proof_only([]) }
+  Replayer {
+    report,
+    game,
+    position: none,
+    saved: [],
+    loads: proof_only([]),
+    replays: proof_only([]),
+  }
 }
 
 // Puts the game in its state after this move. It starts from the nearest checkpoint, or from where
@@ -133,7 +142,7 @@ pub fn Replayer.seek(edit self, move: Int) fails NotRetained | Divergence {
 
   // A deterministic game reaches any move in the report, in exactly the state that it had then.
   claim every play: Play {
-    if (old self).is_in_step()
+    if (old self).is_true_to_position()
         and @is_faithful_to(play.turns)
         and @report.first_move() <= move <= @report.last_move() {
       succeeds and saved_by(@game) == play.turns[move].state
@@ -142,9 +151,9 @@ pub fn Replayer.seek(edit self, move: Int) fails NotRetained | Divergence {
 
   checkpoint = @report.checkpoint_for(move) else fail NotRetained { move }
   if @position is some(here) and (checkpoint.move <= here <= move or move == here + 1) {
-    @run(here, move)
+    @rerun(here, move)
   } else {
-    @run_from_checkpoint(checkpoint, move)
+    @rerun_from_checkpoint(checkpoint, move)
   }
 
   @position = move
@@ -162,7 +171,7 @@ pub fn Replayer.first_divergence(edit self) -> Divergence? {
     if @is_faithful_to(play.turns) { result is none }
   }
 
-  @run_from_checkpoint(@report.checkpoints[0], @report.last_move()) catch divergence {
+  @rerun_from_checkpoint(@report.checkpoints[0], @report.last_move()) catch divergence {
     return divergence
   }
 
@@ -185,19 +194,21 @@ pub fn Replayer.run_unfinished(edit self) -> Difference? fails NoUnfinishedMove 
   // Otherwise the last move that it was given is the unfinished one, and it's as that left it.
   claim if succeeds {
     @report.unfinished is some(move)
-      and @steps.last() is some(step)
-      and step.input == move.input
-      and step.draws == moves.draws_bytes(move.draws)
-      and step.after == saved_by(@game)
-      and result == step.draws_difference()
+      and @replays.last() is some(call)
+      and call.input == move.input
+      and call.draws == moves.draws_bytes(move.draws)
+      and call.after == saved_by(@game)
+      and result == call.draws_difference()
   }
 
   // A deterministic game gets that far, and makes the move from exactly the last recorded state.
   claim every play: Play {
-    if (old self).is_in_step() and @is_faithful_to(play.turns) and @report.unfinished is not none {
+    if (old self).is_true_to_position()
+        and @is_faithful_to(play.turns)
+        and @report.unfinished is not none {
       succeeds
-        and @steps.last() is some(step)
-        and step.before == play.turns[@report.last_move()].state
+        and @replays.last() is some(call)
+        and call.before == play.turns[@report.last_move()].state
     }
   }
 
@@ -208,10 +219,13 @@ pub fn Replayer.run_unfinished(edit self) -> Difference? fails NoUnfinishedMove 
   @position = none
   var encoded = List<u8>()
   moves.put_draws(move.draws, edit encoded)
-  @give(move.input, encoded)
+  @replay_checking_draws(move.input, encoded)
 }
 
-fn Replayer.run_from_checkpoint(edit self, start: reports.Checkpoint, target: Size)
+// ## Rerunning
+
+// Loads a checkpoint, and takes the game from there to its state after `target`.
+fn Replayer.rerun_from_checkpoint(edit self, start: reports.Checkpoint, target: Size)
     fails Divergence {
   require @report.first_move() <= start.move <= target <= @report.last_move()
   claim identical(@report, old @report) and @position is none
@@ -224,18 +238,21 @@ fn Replayer.run_from_checkpoint(edit self, start: reports.Checkpoint, target: Si
   }
 
   @position = none
-  @load(start.state) catch difference { fail Divergence { move: start.move, difference } }
-  @run(start.move, target)
+  @load_checking_state(start.state) catch difference {
+    fail Divergence { move: start.move, difference }
+  }
+
+  @rerun(start.move, target)
 }
 
 // Takes the game from its state after the move `start` to its state after `target`.
-fn Replayer.run(edit self, start: Size, target: Size) fails Divergence {
+fn Replayer.rerun(edit self, start: Size, target: Size) fails Divergence {
   spec state = saved_by(old @game)
 
   require @report.first_move() <= start <= target <= @report.last_move()
   claim identical(@report, old @report) and @loads == old @loads and @position is none
-  claim if succeeds { @has_rerun(old @steps, start, state, target, none) }
-  claim if fails Divergence(found) { @has_rerun(old @steps, start, state, target, found) }
+  claim if succeeds { @has_rerun(old @replays, start, state, target, none) }
+  claim if fails Divergence(found) { @has_rerun(old @replays, start, state, target, found) }
   claim every play: Play {
     if @is_faithful_to(play.turns) and state == play.turns[start].state {
       succeeds and saved_by(@game) == play.turns[target].state
@@ -244,7 +261,7 @@ fn Replayer.run(edit self, start: Size, target: Size) fails Divergence {
 
   @position = none
   for reached in start..target {
-    invariant @has_rerun(old @steps, start, state, reached, none)
+    invariant @has_rerun(old @replays, start, state, reached, none)
     invariant every play: Play {
       if @is_faithful_to(play.turns) and state == play.turns[start].state {
         saved_by(@game) == play.turns[reached].state
@@ -253,43 +270,55 @@ fn Replayer.run(edit self, start: Size, target: Size) fails Divergence {
 
     number = Size(reached + 1)
     move = @report.move(number) else panic("a report has every move between its first and last")
-    @play(move) catch difference { fail Divergence { move: number, difference } }
+    @replay_checking_draws_and_state(move) catch difference {
+      fail Divergence { move: number, difference }
+    }
   }
 }
 
-fn Replayer.load(edit self, state: [u8]) fails Difference {
-  is_accepted = @game.load(state)
-  @loads = proof_only(@loads + [Load { state, is_accepted, after: saved_by(@game) }])
-
-  if not is_accepted { fail :unreadable_checkpoint }
-  @save()
+// Has the game load a state, and fails unless it then saves the same bytes.
+fn Replayer.load_checking_state(edit self, state: [u8]) fails Difference {
+  if not @call_load(state) { fail :unreadable_checkpoint }
+  @call_save()
   if @saved != state { fail :altered_checkpoint }
 }
 
-fn Replayer.play(edit self, move: Move) fails Difference {
-  if @give(move.input, move.encoded_draws) is some(difference) { fail difference }
-  @save()
+// Has the game make a recorded move, and fails unless its draws and then its state are as recorded.
+fn Replayer.replay_checking_draws_and_state(edit self, move: Move) fails Difference {
+  if @replay_checking_draws(move.input, move.encoded_draws) is some(difference) { fail difference }
+  @call_save()
   if moves.fingerprint_of(@saved) != move.fingerprint { fail :different_state }
 }
 
 // Has the game make a move, and returns how that went wrong, unless it used just these draws.
-fn Replayer.give(edit self, input: [u8], encoded_draws: [u8]) -> Difference? {
+fn Replayer.replay_checking_draws(edit self, input: [u8], encoded_draws: [u8]) -> Difference? {
   from constants
 
   var draws = Draws { encoded: encoded_draws }
-  if @replay(input, edit draws) is some(failure) { return failure }
+  if @call_replay(input, edit draws) is some(failure) { return failure }
   if draws.at < draws.encoded.size { :unused_draw } else { none }
 }
 
-// Has the game make a move, and returns its failure. This is where a Step is noted for the claims.
-fn Replayer.replay(edit self, input: [u8], edit draws: Draws) -> Difference? {
+// ## Calling the game
+//
+// Only these three call the game, and they check nothing. The claims trust the first two to note
+// each call truly.
+
+fn Replayer.call_load(edit self, state: [u8]) -> Bool {
+  is_accepted = @game.load(state)
+  @loads = proof_only(@loads + [LoadCall { state, is_accepted, after: saved_by(@game) }])
+  is_accepted
+}
+
+// Returns what the game failed with, if it did.
+fn Replayer.call_replay(edit self, input: [u8], edit draws: Draws) -> Difference? {
   from constants
 
   spec (before, given) = (saved_by(@game), draws.rest())
   var failure: Difference? = none
   @game.replay(input, edit draws) catch difference { failure = difference }
 
-  spec step = Step {
+  spec call = ReplayCall {
     before,
     input,
     draws: given,
@@ -298,11 +327,11 @@ fn Replayer.replay(edit self, input: [u8], edit draws: Draws) -> Difference? {
     after: saved_by(@game),
   }
 
-  @steps = proof_only(@steps + [step])
+  @replays = proof_only(@replays + [call])
   failure
 }
 
-fn Replayer.save(edit self) {
+fn Replayer.call_save(edit self) {
   claim @saved == saved_by(@game)
 
   @saved.clear()
@@ -323,7 +352,7 @@ pub spec data Play { turns: List<Turn> }
 
 // A deterministic game is in exactly the state that the player's was in at `position`. This is true
 // of a new Replayer, and each public method keeps it so.
-pub spec fn Replayer.is_in_step(self) -> Bool {
+pub spec fn Replayer.is_true_to_position(self) -> Bool {
   every play: Play {
     if @position is some(here) and @is_faithful_to(play.turns) {
       play.turns.get(here) is some(turn) and saved_by(@game) == turn.state
@@ -339,16 +368,16 @@ pub spec fn Replayer.is_faithful_to(self, played: [Turn]) -> Bool {
 // any of the play's states unchanged. And given the state, input and draws of one of the play's
 // moves, it has used up those draws and come to that move's state.
 pub spec fn Replayer.has_been_deterministic(self, played: [Turn]) -> Bool {
-  @loads.all(load => load.agrees_with(played)) and @steps.all(step => step.agrees_with(played))
+  @loads.all(load => load.agrees_with(played)) and @replays.all(call => call.agrees_with(played))
 }
 
-spec fn Load.agrees_with(self, played: [Turn]) -> Bool {
+spec fn LoadCall.agrees_with(self, played: [Turn]) -> Bool {
   every turn in played {
     if @state == turn.state { @is_accepted and @after == @state }
   }
 }
 
-spec fn Step.agrees_with(self, played: [Turn]) -> Bool {
+spec fn ReplayCall.agrees_with(self, played: [Turn]) -> Bool {
   every number in 1..played.size {
     turn = played[number]
     if @before == played[number - 1].state
@@ -365,10 +394,10 @@ pub spec fn Draws.rest(self) -> List<u8> { @encoded[@at..] }
 pub spec fn Draws.are_of(self, move: Move) -> Bool { @rest() == move.encoded_draws }
 
 // One call of the game's `load`, and the state that it left.
-spec data Load { state: List<u8>, is_accepted: Bool, after: List<u8> }
+spec data LoadCall { state: List<u8>, is_accepted: Bool, after: List<u8> }
 
 // One call of the game's `replay`, and its state on each side.
-spec data Step {
+spec data ReplayCall {
   before: List<u8>,
   input: List<u8>,
   draws: List<u8>,
@@ -377,17 +406,17 @@ spec data Step {
   after: List<u8>,
 }
 
-spec fn Load.difference(self) -> Difference? {
+spec fn LoadCall.difference(self) -> Difference? {
   if not @is_accepted { return :unreadable_checkpoint }
   if @after != @state { :altered_checkpoint } else { none }
 }
 
-spec fn Step.draws_difference(self) -> Difference? {
+spec fn ReplayCall.draws_difference(self) -> Difference? {
   if @failure is not none { return @failure }
   if @unused.is_empty() { none } else { :unused_draw }
 }
 
-spec fn Step.difference_from(self, move: Move) -> Difference? {
+spec fn ReplayCall.difference_from(self, move: Move) -> Difference? {
   if @draws_difference() is some(difference) { return difference }
   if moves.fingerprint(@after) != move.fingerprint { :different_state } else { none }
 }
@@ -395,7 +424,8 @@ spec fn Step.difference_from(self, move: Move) -> Difference? {
 spec fn Replayer.has_sought(self, before: Replayer<G>, target: Int, found: Divergence?) -> Bool {
   start = @report.checkpoint_for(target) else return false
   if before.position is some(here) and (start.move <= here <= target or target == here + 1) {
-    @loads == before.loads and @has_rerun(before.steps, here, saved_by(before.game), target, found)
+    @loads == before.loads
+      and @has_rerun(before.replays, here, saved_by(before.game), target, found)
   } else {
     @has_rerun_from_checkpoint(before, start, target, found)
   }
@@ -422,34 +452,34 @@ spec fn Replayer.has_rerun_from_checkpoint(
   load = @loads.last() else return false
   @loads == before.loads + [load] and load.state == start.state and match load.difference() {
     some(difference) =>
-      found == Divergence { move: start.move, difference } and @steps == before.steps
-    none => @has_rerun(before.steps, start.move, start.state, target, found)
+      found == Divergence { move: start.move, difference } and @replays == before.replays
+    none => @has_rerun(before.replays, start.move, start.state, target, found)
   }
 }
 
-// Since the `earlier` steps, the game has been given each move after `start`, once and in order,
+// Since the `earlier` calls, the game has been given each move after `start`, once and in order,
 // until it reached `target` or a move differed. That move, and no other, is what was `found`.
 spec fn Replayer.has_rerun(
   self,
-  earlier: [Step],
+  earlier: [ReplayCall],
   start: Int,
   state: [u8],
   target: Int,
   found: Divergence?,
 ) -> Bool {
   end = if found is some(divergence) { Int(divergence.move) } else { target }
-  earlier.is_prefix_of(@steps)
+  earlier.is_prefix_of(@replays)
     and 0 <= start
-    and end == start + @steps.size - earlier.size
+    and end == start + @replays.size - earlier.size
     and end <= min(target, @report.last_move())
     and (found is none or start < end)
-    and saved_by(@game) == (if start == end { state } else { @steps[@steps.size - 1].after })
-    and every at in earlier.size..@steps.size {
-      (step, number) = (@steps[at], start + 1 + at - earlier.size)
+    and saved_by(@game) == (if start == end { state } else { @replays[@replays.size - 1].after })
+    and every at in earlier.size..@replays.size {
+      (call, number) = (@replays[at], start + 1 + at - earlier.size)
       @report.move(number) is some(move)
-        and step.input == move.input
-        and step.draws == move.encoded_draws
-        and step.before == (if at == earlier.size { state } else { @steps[at - 1].after })
-        and step.difference_from(move) == if number == end { found?.difference } else { none }
+        and call.input == move.input
+        and call.draws == move.encoded_draws
+        and call.before == (if at == earlier.size { state } else { @replays[at - 1].after })
+        and call.difference_from(move) == if number == end { found?.difference } else { none }
     }
 }
