@@ -95,6 +95,14 @@ This dial has a bug. Run the program with `play`, and it panics in move 1,001. R
 argument, and it shows the dial before that move, and then panics in the same way. It keeps the
 journal of the latest run that didn't end normally, however many normal runs follow.
 
+The example writes two files, so the limits in your package.stet have to allow that:
+
+```
+limits src/main.stet
+  may run nothing
+  may edit dial.journal, previous.journal
+```
+
 ```stet
 import io
 import games/retrace { Draws, Game, NoRoom, Recorder, Recovery, Replayer, TooManyDraws }

@@ -1,12 +1,16 @@
 # Other scripts source this. It leaves them in a new project that imports the package, with the
-# README's second example in the file `example`.
+# README's limits in package.stet and its second example in the file `example`.
 package=$(pwd)
 project=$(mktemp -d)
 trap 'rm -rf "$project"' EXIT
 cd "$project"
 
+# Prints the README's nth block of code.
+block() { awk -v n="$1" '/^```/ { fences++; next } fences == 2 * n - 1' "$package/README.md"; }
+
 stet new . tool empty
-echo "  may edit dial.journal, previous.journal" >> package.stet
+sed -i '/^limits /,$d' package.stet
+block 2 >> package.stet
 stet add "$package" games/retrace
 rm -f src/main.tests
-awk '/^```/ { fences++; next } fences == 3' "$package/README.md" > example
+block 3 > example

@@ -13,12 +13,18 @@ stet new . tool empty
 stet add "$package" games/retrace
 rm -f src/main.tests
 
-# The example's game is made as awkward as a Game may be: it can't be copied, and saving it logs.
+# First it's run just as it's shown.
+awk '/^```/ { fences++; next } fences == 1' "$package/README.md" > example
+cp example src/main.stet
+stet run | grep -q '^Ten moves ago'
+
+# Then its game is made as awkward as a Game may be: it can't be copied, and saving it logs.
 # The program also gets the `must` line that the README advises.
 printf 'must only panic explicitly\n\n' > src/main.stet
-awk '/^```/ { fences++; next } fences == 1' "$package/README.md" | sed \
+sed \
   -e 's/^data Dial /unique type Dial /' \
-  -e 's/{ out.push(@angle) }$/{\n    Log.line("saving")\n    out.push(@angle)\n  }/' >> src/main.stet
+  -e 's/{ out.push(@angle) }$/{\n    Log.line("saving")\n    out.push(@angle)\n  }/' \
+  example >> src/main.stet
 grep -q '^unique type Dial' src/main.stet
 
 stet prove --thorough
