@@ -197,6 +197,7 @@ pub fn History.add_checkpoint(edit self, state: [u8]) {
 // Returns the checkpoint that a report since this move starts at: the latest before it, or else the
 // oldest. One at `since` won't do, since it has the state after that move and not its input.
 pub fn History.starting_checkpoint(self, since: Int) -> Header {
+  claim never allocates
   claim never panics
   claim terminates
   claim result == @start_for(since)
