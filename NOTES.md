@@ -26,10 +26,8 @@
     make reading either of them crash or hang.
 
 ## Other rules
-- A checkpoint is taken early once the newest one and the moves since fill over half of the budget.
-- A checkpoint that doesn't fit beside those waits for a smaller state. The move is still recorded.
 - A checkpoint that's due and fits is taken, however much older play has to be dropped for it.
-- A refused move still takes a move number. One that's only announced doesn't.
+- A move that's only announced takes no move number.
 - A seek only checks the checkpoint that it loads and the moves that it replays, so it can reach
   moves beyond a divergence.
 - README.md's example can't show a run that died before it started its journal. It shows the latest
