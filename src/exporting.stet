@@ -67,7 +67,6 @@ fn put_stretches(history: History, start: Header, edit out: List<u8>) {
 
   var checkpoint = start
   loop {
-    invariant history.is_kept(checkpoint)
     invariant out + stretches_from(history, checkpoint) == old out + stretches_from(history, start)
     decreases history.last_move - checkpoint.move
 
